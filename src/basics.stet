@@ -1,0 +1,19 @@
+// The sizes of the game, and the small types that every module shares.
+
+pub const colony_count = 5
+pub const brood_size = 300
+pub const all_ants = colony_count * brood_size
+
+pub type Colony = Int where 0 <= it < colony_count
+
+// A number of one colony's ants.
+pub type Ants = Int where 0 <= it <= brood_size
+
+// A number of ants from any colonies.
+pub type Swarm = Int where 0 <= it <= all_ants
+
+// A number of ants for each colony.
+pub type Counts = [Ants; colony_count]
+
+// A lot for each colony. The highest comes first.
+pub type Lots = [Int; colony_count]
