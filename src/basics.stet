@@ -1,10 +1,18 @@
 // The sizes of the game, and the small types that every module shares.
 
 pub const colony_count = 5
+pub const day_count = 7
+pub const hour_count = 6
 pub const brood_size = 300
 pub const all_ants = colony_count * brood_size
 
 pub type Colony = Int where 0 <= it < colony_count
+
+// Day 0 is Monday.
+pub type Day = Int where 0 <= it < day_count
+
+// Hour 0 is 1pm.
+pub type Hour = Int where 0 <= it < hour_count
 
 // A number of one colony's ants.
 pub type Ants = Int where 0 <= it <= brood_size

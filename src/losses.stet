@@ -43,6 +43,7 @@ pub fn share(flying: Counts, eaten: Swarm, lots: Lots) -> Counts {
     invariant every colony in 0..colony_count {
       lost[colony] == 0 or shortfall(flying, eaten, lost, colony) > -total
     }
+
     invariant is_rounded_fairly(flying, eaten, lost, lots)
 
     owed: [Int; colony_count] = arrays.filled_by(at => flying[at] * eaten - lost[at] * total)
@@ -70,7 +71,10 @@ fn next_to_lose(owed: [Int; colony_count], lots: Lots) -> Colony {
 }
 
 proof fn shortfalls_add_up(flying: Counts, eaten: Int, lost: Counts) {
-  claim shortfall(flying, eaten, lost, 0) + shortfall(flying, eaten, lost, 1)
-    + shortfall(flying, eaten, lost, 2) + shortfall(flying, eaten, lost, 3)
-    + shortfall(flying, eaten, lost, 4) == (eaten - lost.sum()) * flying.sum()
+  claim shortfall(flying, eaten, lost, 0)
+      + shortfall(flying, eaten, lost, 1)
+      + shortfall(flying, eaten, lost, 2)
+      + shortfall(flying, eaten, lost, 3)
+      + shortfall(flying, eaten, lost, 4)
+    == (eaten - lost.sum()) * flying.sum()
 }
