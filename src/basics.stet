@@ -23,5 +23,10 @@ pub type Swarm = Int where 0 <= it <= all_ants
 // A number of ants for each colony.
 pub type Counts = [Ants; colony_count]
 
+// How many ants a colony releases at each hour of one day.
+pub type Plan = [Ants; hour_count]
+
+pub type Plans = [Plan; colony_count]
+
 // A lot for each colony. The highest comes first.
 pub type Lots = [Int; colony_count]
