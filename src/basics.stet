@@ -8,6 +8,8 @@ pub const all_ants = colony_count * brood_size
 
 pub type Colony = Int where 0 <= it < colony_count
 
+pub const colonies: [Colony; colony_count] = [0, 1, 2, 3, 4]
+
 // Day 0 is Monday.
 pub type Day = Int where 0 <= it < day_count
 
