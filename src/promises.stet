@@ -1,0 +1,49 @@
+// What colonies announce in the morning, what the others hear, and what counts as keeping to it.
+import ./basics { Ants, Colony, Hour, Plan, colony_count, hour_count }
+
+pub type Promised = Ants where it > 0
+
+pub type Promise = stay_home | fly(ants: Promised, hour: Hour)
+
+// One colony's announcement. `turn` is its place in the order of speaking.
+pub data Word { promise: Promise, turn: Int, hidden_from: [Bool; colony_count] }
+
+// An announcement as one listener gets it. A whisper leaves out the hour.
+pub type Heard = stay_home | fly(ants: Promised, hour: Hour) | whisper(ants: Promised)
+
+pub fn Word.heard_by(self, listener: Colony) -> Heard {
+  claim if @hidden_from[listener] { result is not :fly(_, _) }
+
+  match @promise {
+    :stay_home => :stay_home
+    :fly(ants, _) if @hidden_from[listener] => :whisper(ants)
+    :fly(ants, hour) => :fly(ants, hour)
+  }
+}
+
+pub fn Promise.hour(self) -> Hour? {
+  match self {
+    :stay_home => none
+    :fly(_, hour) => hour
+  }
+}
+
+// The releases that do exactly what was promised.
+pub fn Promise.plan(self) -> Plan {
+  var plan: Plan = [0; hour_count]
+  if self is :fly(ants, hour) { plan[hour] = ants }
+  plan
+}
+
+// Promises are loose. The promised hour needs three quarters of the promised number, and three
+// quarters of all that the colony releases that day. It's the releases that count, even if rain
+// then keeps the ants at home.
+pub fn Promise.is_kept_by(self, plan: Plan) -> Bool {
+  claim if plan == @plan() { result }
+  claim if self is :fly(_, hour) and plan[hour] == 0 { not result }
+
+  match self {
+    :stay_home => plan.sum() == 0
+    :fly(ants, hour) => 4 * plan[hour] >= 3 * max(ants, plan.sum())
+  }
+}
