@@ -1,0 +1,126 @@
+// What each colony thinks of the others, and the circles that grow out of it.
+import arrays
+import ./basics { Colony, Plan, Plans, colonies, colony_count }
+import ./promises { Word }
+
+pub const highest_level = 5
+
+// Colonies that each trust the others this much can form a circle.
+pub const circle_level = 3
+
+// A smaller flight than this is a token, and earns no friends.
+pub const serious_flight = 20
+
+// Below 0 is distrust.
+pub type Level = Int where -highest_level <= it <= highest_level
+
+// `levels[observer][subject]` is what the observer thinks of the subject.
+pub data Trust { levels: [[Level; colony_count]; colony_count] }
+
+pub fn Trust.new() -> Trust { Trust { levels: [[0; colony_count]; colony_count] } }
+
+// How one colony's day looked to another.
+pub table Conduct | change: Int {
+  flew_beside     | 2   // It kept its word, in a serious flight at an hour when we flew too.
+  flew_apart      | 1   // It kept its word, in a serious flight at some other hour.
+  stayed_out      | 0   // It kept its word, and risked little or nothing.
+  hung_back       | -2  // It heard our hour, and openly chose the one after it.
+  lied            | -2  // It broke its word.
+  let_us_down     | -5  // It broke its word, and we flew at the hour that it had promised.
+}
+
+pub fn conduct(
+  words: [Word; colony_count],
+  plans: Plans,
+  observer: Colony,
+  subject: Colony,
+) -> Conduct {
+  claim (result is :lied | :let_us_down) == not words[subject].promise.is_kept_by(plans[subject])
+
+  word = words[subject]
+  is_kept = word.promise.is_kept_by(plans[subject])
+  hour = word.promise.hour() else return if is_kept { :stayed_out } else { :lied }
+  were_we_there = plans[observer][hour] > 0
+  if not is_kept {
+    return if were_we_there { :let_us_down } else { :lied }
+  }
+
+  if is_hanging_back(words, observer, subject) { return :hung_back }
+  if plans[subject][hour] < serious_flight { return :stayed_out }
+  if were_we_there { :flew_beside } else { :flew_apart }
+}
+
+pub fn is_hanging_back(words: [Word; colony_count], leader: Colony, follower: Colony) -> Bool {
+  words[leader].turn < words[follower].turn
+    and words[leader].heard_by(follower) is :fly(_, hour)
+    and words[follower].promise is :fly(_, later)
+    and later == hour + 1
+}
+
+fn level_after(level: Level, seen: Conduct) -> Level {
+  // Any harmless day wears a grudge down, so that a colony with few ants can still make amends.
+  change = if seen is :stayed_out and level < 0 { 1 } else { seen.change }
+  (level + change).clamp(-highest_level, highest_level)
+}
+
+// What everyone thinks once the day's releases have been revealed.
+pub fn Trust.after(self, words: [Word; colony_count], plans: Plans) -> Trust {
+  claim every observer in 0..colony_count {
+    every subject in 0..colony_count {
+      was = @levels[observer][subject]
+      now = result.levels[observer][subject]
+      if observer != subject {
+        if words[subject].promise.is_kept_by(plans[subject]) {
+          now >= was or is_hanging_back(words, observer, subject)
+        } else {
+          now < was or now == -highest_level
+        }
+      }
+    }
+  }
+
+  Trust {
+    levels: arrays.filled_by(observer => arrays.filled_by(subject => {
+      level = @levels[observer][subject]
+      if observer == subject { return level }
+      level_after(level, conduct(words, plans, observer, subject))
+    })),
+  }
+}
+
+// The circles, strongest first. No colony is in two, and some may be in none.
+pub fn Trust.circles(self) -> List<List<Colony>> {
+  var circles = List<List<Colony>>(), outsiders = copy colonies[..]
+  while @strongest_circle(outsiders) is some(circle) {
+    outsiders.retain(colony => not circle.has(colony))
+    circles.push(circle)
+  }
+
+  circles
+}
+
+// Tries every group of these colonies, of which there are at most 32.
+fn Trust.strongest_circle(self, candidates: [Colony]) -> List<Colony>? {
+  groups = List.filled_by(
+    1 << colony_count,
+    members => candidates.filter(colony => (members >> colony) & 1 == 1),
+  )
+  groups
+    .filter(group => @can_form_circle(group))
+    .max_by(group => (group.size, group.sum(a => group.sum(b => @levels[a][b]))))
+}
+
+fn Trust.can_form_circle(self, group: [Colony]) -> Bool {
+  group.size >= 2 and group.all(a => group.all(b => a == b or @levels[a][b] >= circle_level))
+}
+
+// The members of this colony's circle, or just itself if it's in none.
+pub fn Trust.circle_of(self, colony: Colony) -> List<Colony> {
+  @circles().first_where(circle => circle.has(colony)) else [colony]
+}
+
+// A speaker keeps its hour from anyone whom it, or a member of its circle, distrusts.
+pub fn Trust.shunned_by(self, speaker: Colony) -> [Bool; colony_count] {
+  circle = @circle_of(speaker)
+  arrays.filled_by(listener => circle.any(member => @levels[member][listener] < 0))
+}

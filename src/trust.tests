@@ -1,0 +1,89 @@
+import arrays
+import ./basics { Colony, Plans, colonies, colony_count }
+import ./promises { Promise, Word }
+
+// The colonies speak in the order of their seats, and hide nothing.
+fn spoken(promises: [Promise; colony_count]) -> [Word; colony_count] {
+  arrays.filled_by(turn => Word { promise: promises[turn], turn, hidden_from: [false; 5] })
+}
+
+fn as_promised(words: [Word; colony_count]) -> Plans {
+  arrays.filled_by(colony => words[colony].promise.plan())
+}
+
+fn opinions_of(trust: Trust, subject: Colony) -> List<Int> {
+  colonies.map(observer => Int(trust.levels[observer][subject]))
+}
+
+const three_meet: [Promise; colony_count] = [
+  :fly(50, 1),
+  :fly(50, 1),
+  :fly(50, 1),
+  :fly(19, 1),
+  :stay_home,
+]
+
+test "a kept promise counts most with those who flew too, and a token flight earns nothing" {
+  words = spoken(three_meet)
+  trust = Trust.new().after(words, as_promised(words))
+  expect opinions_of(trust, 0) == [0, 2, 2, 2, 1]
+  expect opinions_of(trust, 3) == [0, 0, 0, 0, 0]
+  expect opinions_of(trust, 4) == [0, 0, 0, 0, 0]
+}
+
+test "a liar is shunned, most of all by those it left to the birds, and can make amends" {
+  words = spoken(three_meet)
+  var plans = as_promised(words)
+  plans[0] = [0, 0, 50, 0, 0, 0]
+  var trust = Trust.new().after(words, plans)
+  expect opinions_of(trust, 0) == [0, -5, -5, -5, -2]
+  expect trust.shunned_by(4) == [true, false, false, false, false]
+
+  quiet = spoken([:stay_home; colony_count])
+  for _ in 0..3 { trust = trust.after(quiet, as_promised(quiet)) }
+  expect opinions_of(trust, 0) == [0, -2, -2, -2, 0]
+  expect trust.shunned_by(4) == [false; colony_count]
+}
+
+test "naming the hour after another's is resented only if that hour had been heard" {
+  var words = spoken([:fly(50, 2), :fly(50, 1), :fly(50, 2), :fly(50, 2), :stay_home])
+  words[1].hidden_from[3] = true
+  plans = as_promised(words)
+  expect conduct(words, plans, 1, 0) == :flew_apart
+  expect conduct(words, plans, 1, 2) == :hung_back
+  expect conduct(words, plans, 1, 3) == :flew_apart
+}
+
+test "two flights together make a circle" {
+  words = spoken(three_meet)
+  once = Trust.new().after(words, as_promised(words))
+  expect once.circles().is_empty()
+  expect once.after(words, as_promised(words)).circles() == [[0, 1, 2]]
+}
+
+test "a circle shuns anyone whom one of its members distrusts" {
+  var trust = Trust.new()
+  for (a, b) in [(0, 3), (3, 0), (1, 2), (2, 1)] { trust.levels[a][b] = 3 }
+  trust.levels[1][2] = 5
+  trust.levels[3][4] = -1
+  expect trust.circles() == [[1, 2], [0, 3]]
+  expect trust.shunned_by(0) == [false, false, false, false, true]
+  expect trust.shunned_by(1) == [false; colony_count]
+}
+
+test "circles don't overlap, hold only friends, and leave no two friends out" (
+  likes: [[Bool; colony_count]; colony_count],
+) {
+  trust = Trust {
+    levels: arrays.filled_by(a => arrays.filled_by(b => if likes[a][b] { 3 } else { 2 })),
+  }
+
+  for a in colonies {
+    expect trust.circles().count(circle => circle.has(a)) <= 1
+    for b in colonies.filter(other => other != a) {
+      are_friends = likes[a][b] and likes[b][a]
+      if trust.circle_of(a).has(b) { expect are_friends }
+      if trust.circle_of(a).size == 1 and trust.circle_of(b).size == 1 { expect not are_friends }
+    }
+  }
+}
