@@ -1,5 +1,5 @@
 // What colonies announce in the morning, what the others hear, and what counts as keeping to it.
-import ./basics { Ants, Colony, Hour, Plan, colony_count, hour_count }
+import ./basics { Ants, Colony, Hour, Plan, colonies, colony_count, hour_count }
 
 pub type Promised = Ants where it > 0
 
@@ -7,6 +7,8 @@ pub type Promise = stay_home | fly(ants: Promised, hour: Hour)
 
 // One colony's announcement. `turn` is its place in the order of speaking.
 pub data Word { promise: Promise, turn: Int, hidden_from: [Bool; colony_count] }
+
+pub type Words = [Word; colony_count]
 
 // An announcement as one listener gets it. A whisper leaves out the hour.
 pub type Heard = stay_home | fly(ants: Promised, hour: Hour) | whisper(ants: Promised)
@@ -46,4 +48,27 @@ pub fn Promise.is_kept_by(self, plan: Plan) -> Bool {
     :stay_home => plan.sum() == 0
     :fly(ants, hour) => 4 * plan[hour] >= 3 * max(ants, plan.sum())
   }
+}
+
+// Whether some other colony promised the same hour as this one.
+fn was_answered(words: Words, colony: Colony) -> Bool {
+  hour = words[colony].promise.hour()
+  colonies.any(other => other != colony and words[other].promise.hour() == hour)
+}
+
+// Nobody has to feed the birds alone, so a call that no one answered may be called off.
+pub fn kept_word(words: Words, colony: Colony, plan: Plan) -> Bool {
+  claim if plan == words[colony].promise.plan() { result }
+
+  // Leaving a partner to fly without you is never keeping your word.
+  claim every partner in 0..colony_count {
+    if partner != colony
+        and words[colony].promise is :fly(_, hour)
+        and words[partner].promise.hour() == hour
+        and plan[hour] == 0 {
+      not result
+    }
+  }
+
+  words[colony].promise.is_kept_by(plan) or (plan.sum() == 0 and not was_answered(words, colony))
 }

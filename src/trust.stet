@@ -1,7 +1,7 @@
 // What each colony thinks of the others, and the circles that grow out of it.
 import arrays
 import ./basics { Colony, Plan, Plans, colonies, colony_count }
-import ./promises { Word }
+import ./promises { Words, kept_word }
 
 pub const highest_level = 5
 
@@ -29,17 +29,11 @@ pub table Conduct | change: Int {
   let_us_down     | -5  // It broke its word, and we flew at the hour that it had promised.
 }
 
-pub fn conduct(
-  words: [Word; colony_count],
-  plans: Plans,
-  observer: Colony,
-  subject: Colony,
-) -> Conduct {
-  claim (result is :lied | :let_us_down) == not words[subject].promise.is_kept_by(plans[subject])
+pub fn conduct(words: Words, plans: Plans, observer: Colony, subject: Colony) -> Conduct {
+  claim (result is :lied | :let_us_down) == not kept_word(words, subject, plans[subject])
 
-  word = words[subject]
-  is_kept = word.promise.is_kept_by(plans[subject])
-  hour = word.promise.hour() else return if is_kept { :stayed_out } else { :lied }
+  is_kept = kept_word(words, subject, plans[subject])
+  hour = words[subject].promise.hour() else return if is_kept { :stayed_out } else { :lied }
   were_we_there = plans[observer][hour] > 0
   if not is_kept {
     return if were_we_there { :let_us_down } else { :lied }
@@ -50,7 +44,7 @@ pub fn conduct(
   if were_we_there { :flew_beside } else { :flew_apart }
 }
 
-pub fn is_hanging_back(words: [Word; colony_count], leader: Colony, follower: Colony) -> Bool {
+pub fn is_hanging_back(words: Words, leader: Colony, follower: Colony) -> Bool {
   words[leader].turn < words[follower].turn
     and words[leader].heard_by(follower) is :fly(_, hour)
     and words[follower].promise is :fly(_, later)
@@ -64,13 +58,13 @@ fn level_after(level: Level, seen: Conduct) -> Level {
 }
 
 // What everyone thinks once the day's releases have been revealed.
-pub fn Trust.after(self, words: [Word; colony_count], plans: Plans) -> Trust {
+pub fn Trust.after(self, words: Words, plans: Plans) -> Trust {
   claim every observer in 0..colony_count {
     every subject in 0..colony_count {
       was = @levels[observer][subject]
       now = result.levels[observer][subject]
       if observer != subject {
-        if words[subject].promise.is_kept_by(plans[subject]) {
+        if kept_word(words, subject, plans[subject]) {
           now >= was or is_hanging_back(words, observer, subject)
         } else {
           now < was or now == -highest_level

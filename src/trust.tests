@@ -1,15 +1,13 @@
 import arrays
 import ./basics { Colony, Plans, colonies, colony_count }
-import ./promises { Promise, Word }
+import ./promises { Promise, Word, Words }
 
 // The colonies speak in the order of their seats, and hide nothing.
-fn spoken(promises: [Promise; colony_count]) -> [Word; colony_count] {
+fn spoken(promises: [Promise; colony_count]) -> Words {
   arrays.filled_by(turn => Word { promise: promises[turn], turn, hidden_from: [false; 5] })
 }
 
-fn as_promised(words: [Word; colony_count]) -> Plans {
-  arrays.filled_by(colony => words[colony].promise.plan())
-}
+fn as_promised(words: Words) -> Plans { arrays.filled_by(colony => words[colony].promise.plan()) }
 
 fn opinions_of(trust: Trust, subject: Colony) -> List<Int> {
   colonies.map(observer => Int(trust.levels[observer][subject]))
@@ -86,4 +84,14 @@ test "circles don't overlap, hold only friends, and leave no two friends out" (
       if trust.circle_of(a).size == 1 and trust.circle_of(b).size == 1 { expect not are_friends }
     }
   }
+}
+
+test "a call that nobody answered can be called off, but not moved" {
+  words = spoken([:fly(50, 4), :fly(50, 1), :fly(50, 1), :stay_home, :stay_home])
+  var plans: Plans = [[0; 6]; colony_count]
+  expect conduct(words, plans, 3, 0) == :stayed_out
+  expect conduct(words, plans, 3, 1) == :lied
+
+  plans[0] = [0, 50, 0, 0, 0, 0]
+  expect conduct(words, plans, 3, 0) == :lied
 }
