@@ -16,6 +16,8 @@ pub type Day = Int where 0 <= it < day_count
 // Hour 0 is 1pm.
 pub type Hour = Int where 0 <= it < hour_count
 
+pub const hours: [Hour; hour_count] = [0, 1, 2, 3, 4, 5]
+
 // A number of one colony's ants.
 pub type Ants = Int where 0 <= it <= brood_size
 
