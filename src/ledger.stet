@@ -46,7 +46,7 @@ pub fn Ledger.ready(self, colony: Colony) -> Ants {
 // Plays today's afternoon, enters it in the accounts and moves on to tomorrow.
 pub fn Ledger.fly(edit self, plans: Plans, weather: Weather, lots: Lots) -> Afternoon {
   require not @is_over()
-  require every colony in 0..colony_count { plans[colony].sum() <= @ready(colony) }
+  proved require every colony in 0..colony_count { plans[colony].sum() <= @ready(colony) }
   claim result == afternoon.fly(plans, weather, lots)
   claim @days_done == old @days_done + 1
   claim every colony in 0..colony_count {
@@ -59,6 +59,10 @@ pub fn Ledger.fly(edit self, plans: Plans, weather: Weather, lots: Lots) -> Afte
   }
 
   flight = afternoon.fly(plans, weather, lots)
+  prove every colony in 0..colony_count {
+    colony_total(flight.flying, colony) <= plans[colony].sum()
+  }
+
   @broods = arrays.filled_by(colony => @broods[colony].after(flight, colony))
   @days_done += 1
   flight

@@ -1,0 +1,150 @@
+// A week's game. Everything random comes from the seed, so a seed and the player's choices replay
+// it.
+import arrays
+import random
+import ./afternoon { Afternoon }
+import ./basics { Colony, Day, Lots, Plan, Plans, colonies, colony_count, day_count }
+import ./ledger { Ledger }
+import ./promises { Promise, Word, Words }
+import ./rivals { Call, Temperament, View }
+import ./trust { Trust }
+import ./weather { Forecast, Outlook, Weather }
+
+pub const player: Colony = 0
+
+pub type Game { seed: u64, pub readonly ledger: Ledger, pub readonly trust: Trust }
+
+// All that's revealed in the evening.
+pub data Report { words: Words, plans: Plans, weather: Weather, afternoon: Afternoon }
+
+// Each draw has a stream of its own, so that no choice can change the weather or another's dice.
+type Draw = temperaments | outlook | forecast | weather | speaking_order | lots | promise | plan
+
+fn Game.dice(self, draw: Draw, day: Day, colony: Colony = 0) -> random.Rng {
+  random.stream(@seed, (Int(draw) * day_count + day) * colony_count + colony)
+}
+
+pub fn Game.new(seed: u64) -> Game { Game { seed, ledger: Ledger.new(), trust: Trust.new() } }
+
+// The four rivals have one temperament each, dealt in secret.
+pub fn Game.temperament(self, rival: Colony) -> Temperament {
+  require rival != player
+
+  var dealt = copy Temperament.all, rng = @dice(:temperaments, 0)
+  rng.shuffle(edit dealt)
+  dealt[rival - 1]
+}
+
+fn Game.outlook(self, day: Day) -> Outlook {
+  var rng = @dice(:outlook, day)
+  weather.draw_outlook(edit rng)
+}
+
+pub fn Game.days_ahead(self) -> List<Outlook> {
+  tomorrow = @ledger.today() + 1
+  List.filled_by(day_count - tomorrow, later => @outlook(tomorrow + later))
+}
+
+pub fn Game.forecast(self) -> Forecast {
+  var rng = @dice(:forecast, @ledger.today())
+  @outlook(@ledger.today()).draw_forecast(edit rng)
+}
+
+fn Game.weather(self) -> Weather {
+  var rng = @dice(:weather, @ledger.today())
+  @forecast().draw_weather(edit rng)
+}
+
+fn Game.shuffled_colonies(self, draw: Draw) -> [Colony; colony_count] {
+  var order = copy colonies, rng = @dice(draw, @ledger.today())
+  rng.shuffle(edit order)
+  order
+}
+
+// What has been said so far this morning.
+pub type Meeting = [Word?; colony_count]
+
+// What this colony knows, at this point in the meeting.
+pub fn Game.view(self, me: Colony, meeting: Meeting) -> View {
+  others = @shuffled_colonies(:speaking_order).filter(speaker => speaker != me)
+  View {
+    me,
+    ready: @ledger.ready(me),
+    forecast: @forecast(),
+    days_ahead: @days_ahead(),
+    trust: @trust,
+    calls: others.filter_map(speaker => Call {
+      speaker,
+      heard: (try meeting[speaker]).heard_by(me),
+    }),
+  }
+}
+
+// No rival has promised more ants than it has ready.
+spec fn Game.can_be_honored(self, meeting: Meeting) -> Bool {
+  every rival in 1..colony_count {
+    if meeting[rival] is some(word) and word.promise is :fly(ants, _) {
+      ants <= @ledger.ready(rival)
+    }
+  }
+}
+
+// The colonies speak in turn. Without the player's promise, it stops at the player's turn.
+pub fn Game.meeting(self, players_promise: Promise?) -> Meeting {
+  claim @can_be_honored(result)
+
+  var meeting: Meeting = [none; colony_count]
+  for turn, speaker in @shuffled_colonies(:speaking_order) {
+    invariant @can_be_honored(meeting)
+
+    promise = if speaker == player {
+      players_promise else return meeting
+    } else {
+      var rng = @dice(:promise, @ledger.today(), speaker)
+      @temperament(speaker).announce(@view(speaker, meeting), edit rng)
+    }
+
+    meeting[speaker] = Word { promise, turn, hidden_from: @trust.shunned_by(speaker) }
+  }
+
+  meeting
+}
+
+pub fn Game.words(self, players_promise: Promise) -> Words {
+  claim every rival in 1..colony_count {
+    result[rival].promise.plan().sum() <= @ledger.ready(rival)
+  }
+
+  meeting = @meeting(players_promise)
+  arrays.filled_by(colony => meeting[colony] else panic("everyone speaks once the player has"))
+}
+
+// A rival's releases follow from the morning alone. Nobody's releases are among the arguments.
+fn Game.rival_plan(self, rival: Colony, words: Words) -> Plan {
+  claim result.sum() <= words[rival].promise.plan().sum()
+
+  var rng = @dice(:plan, @ledger.today(), rival)
+  view = @view(rival, arrays.filled_by(colony => words[colony]))
+  @temperament(rival).release(view, words[rival].promise, edit rng)
+}
+
+// Takes the player's promise and releases, and only then reveals the others'.
+pub fn Game.play_day(edit self, promise: Promise, plan: Plan) -> Report {
+  require not @ledger.is_over(), plan.sum() <= @ledger.ready(player)
+  claim result.plans[player] == plan
+  claim result.words == (old self).words(promise)
+  claim every rival in 1..colony_count {
+    result.plans[rival] == (old self).rival_plan(rival, result.words)
+  }
+
+  words = @words(promise)
+  var plans: Plans = [plan; colony_count]
+  for rival in 1..colony_count { plans[rival] = @rival_plan(rival, words) }
+
+  todays_weather = @weather()
+  order = @shuffled_colonies(:lots)
+  lots: Lots = arrays.filled_by(colony => order[colony])
+  flight = @ledger.fly(plans, todays_weather, lots)
+  @trust = @trust.after(words, plans)
+  Report { words, plans, weather: todays_weather, afternoon: flight }
+}
