@@ -75,14 +75,14 @@ pub fn fly(plans: Plans, weather: Weather, lots: Lots) -> Afternoon {
   Afternoon { flying, eaten, survived, nests }
 }
 
-// Each survivor needs a stranger in the air. Those who flew an hour apart count as half.
+// Each survivor needs a stranger in the air. Those who flew an hour apart count as a third.
 fn nests_founded(survived: Grid, hour: Hour, colony: Colony, air: Air) -> Ants {
   claim result <= survived[hour][colony]
   claim result == 0 or met_stranger(survived, hour, colony)
 
   earlier = if hour > 0 { strangers(survived[hour - 1], colony) } else { 0 }
   later = if hour + 1 < hour_count { strangers(survived[hour + 1], colony) } else { 0 }
-  mates = strangers(survived[hour], colony) + (earlier + later) / 2
+  mates = strangers(survived[hour], colony) + (earlier + later) / 3
   min(survived[hour][colony], mates) * air.nest_percent / 100
 }
 

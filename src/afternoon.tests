@@ -17,11 +17,11 @@ test "colonies that fly together share the birds and found nests" {
   expect totals(afternoon.nests) == [32, 32, 0, 0, 0]
 }
 
-test "a colony that flies an hour late finds the birds full, and half as many mates" {
+test "a colony that flies an hour late finds the birds full, and a third as many mates" {
   early: Plan = [100, 0, 0, 0, 0, 0]
-  afternoon = fly([early, early, early, [0, 150, 0, 0, 0, 0], home], dry(90), lots_in_order)
-  expect totals(afternoon.eaten) == [30, 30, 30, 0, 0]
-  expect totals(afternoon.nests) == [28, 28, 28, 42, 0]
+  afternoon = fly([early, early, early, early, [0, 150, 0, 0, 0, 0]], dry(100), lots_in_order)
+  expect totals(afternoon.eaten) == [25, 25, 25, 25, 0]
+  expect totals(afternoon.nests) == [30, 30, 30, 30, 40]
 }
 
 test "birds that are still hungry go on eating" {

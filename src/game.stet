@@ -104,10 +104,25 @@ pub fn Game.meeting(self, players_promise: Promise?) -> Meeting {
       @temperament(speaker).announce(@view(speaker, meeting), edit rng)
     }
 
-    meeting[speaker] = Word { promise, turn, hidden_from: @trust.shunned_by(speaker) }
+    meeting[speaker] = Word { promise, turn, hidden_from: @kept_in_dark(speaker, promise, meeting) }
   }
 
   meeting
+}
+
+// Those whom the speaker shuns. If it joins an hour that was whispered to it, it keeps that secret
+// too.
+fn Game.kept_in_dark(
+  self,
+  speaker: Colony,
+  promise: Promise,
+  meeting: Meeting,
+) -> [Bool; colony_count] {
+  joined = meeting
+    .filter_map(said => said)
+    .filter(word => word.heard_by(speaker) is :fly(_, hour) and promise.hour() == hour)
+  shunned = @trust.shunned_by(speaker)
+  arrays.filled_by(listener => shunned[listener] or joined.any(word => word.hidden_from[listener]))
 }
 
 pub fn Game.words(self, players_promise: Promise) -> Words {

@@ -73,3 +73,15 @@ test "the lots and the order of speaking favor no colony" {
 
   expect counts.all(row => row.all(count => 900 < count < 1100))
 }
+
+test "a colony that joins a whispered hour keeps the secret" {
+  var meeting: Meeting = [none; colony_count]
+  meeting[1] = Word {
+    promise: :fly(50, 2),
+    turn: 0,
+    hidden_from: [true, false, false, false, false],
+  }
+
+  expect Game.new(1).kept_in_dark(2, :fly(40, 2), meeting) == [true, false, false, false, false]
+  expect Game.new(1).kept_in_dark(2, :fly(40, 4), meeting) == [false; colony_count]
+}

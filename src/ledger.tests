@@ -35,7 +35,7 @@ test "the most nests win, and not the most survivors" {
     home,
   ]
   _ = ledger.fly(plans, fine, lots_in_order)
-  expect ledger.broods.map(brood => Int(brood.nests)) == [0, 0, 6, 8, 0]
+  expect ledger.broods.map(brood => Int(brood.nests)) == [0, 0, 5, 6, 0]
   expect ledger.winners() == [3]
 }
 

@@ -11,9 +11,9 @@ import ./weather { Forecast, Outlook, Weather }
 // hour.
 pub table Temperament | haste: Int | treachery: F64 | spite: F64 {
   steady              | 0          | 0.0            | 0.0
-  eager               | 5          | 0.1            | 0.1
+  eager               | 5          | 0.2            | 0.1
   wary                | -2         | 0.05           | 0.6
-  sly                 | 0          | 0.3            | 0.3
+  sly                 | 0          | 0.4            | 0.3
 }
 
 pub data Call { speaker: Colony, heard: Heard }
@@ -44,7 +44,7 @@ fn View.company_at(self, hour: Hour) -> Int {
     if circle.has(call.speaker) {
       2 * ants
     } else if @distrusts(call.speaker) {
-      ants / 4
+      ants / 10
     } else {
       ants
     }
@@ -68,7 +68,7 @@ fn View.draw_hour(self, edit rng: random.Rng) -> Hour {
       @distrusts(call.speaker) and call.heard is :fly(_, theirs) and (theirs - hour).abs() <= 1
     })
 
-    dry = @forecast.sky.dry_chance(hour).powi(if @is_last_day() { 8 } else { 3 })
+    dry = @forecast.sky.dry_chance(hour).powi(if @is_last_day() { 6 } else { 2 })
     if is_near_foe { dry / 5.0 } else { dry }
   })
 
@@ -136,7 +136,7 @@ pub fn Temperament.release(self, view: View, promise: Promise, edit rng: random.
   pays = view.expected_nests(late) * stays_dry > view.expected_nests(promise.plan())
 
   // A good name is worth less as the week runs out.
-  var chance = @treachery * if view.is_last_day() { 2.5 } else { 1.0 }
+  var chance = @treachery * if view.is_last_day() { 2.0 } else { 1.0 }
   if partners.any(call => view.distrusts(call.speaker)) { chance += @spite }
   if pays and rng.float() < chance { late } else { promise.plan() }
 }

@@ -73,8 +73,8 @@ test "it doesn't fly alone" (temperament: Temperament, seed: u64) {
 test "the sly send friends up early, more so on the last day, and the steady never do" {
   view = morning(everyone_else(:fly(60, 2)))
   last_day = View { ..view, days_ahead: [] }
-  expect 250 < betrayals(:sly, view) < 350
-  expect 700 < betrayals(:sly, last_day) < 800
+  expect 350 < betrayals(:sly, view) < 450
+  expect 750 < betrayals(:sly, last_day) < 850
   expect betrayals(:steady, last_day) == 0
 }
 
