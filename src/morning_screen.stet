@@ -1,0 +1,110 @@
+// What the player sees before choosing: the standings, the forecast and the announcements.
+import ./basics { Colony, colonies, day_count, hours }
+import ./game { Game, Report, player }
+import ./promises { kept_word }
+import ./rivals { Call }
+import ./trust { Level, Trust, circle_level }
+import ./weather { appetite_spread }
+import ./wording { clock, columns, day_name, heading, name, names }
+
+pub fn dawn(game: Game, past: [Report]) -> Text {
+  today = game.ledger.today()
+  var parts: List<Text> = [heading("{day_name(today)}, day {today + 1} of {day_count}")]
+  if not past.is_empty() { parts.push(standings(game, past)) }
+  parts.push(forecast(game))
+  if not game.days_ahead().is_empty() { parts.push(outlook(game)) }
+  parts.join("\n\n")
+}
+
+fn forecast(game: Game) -> Text {
+  today = game.forecast()
+  rain = hours.map(hour => "{(100.0 * (1.0 - today.sky.dry_chance(hour))).round()}%")
+  [
+    "Forecast: {today.sky} sky, {today.air} air ({today.air.nest_percent} nests for 100 ants who mate).",
+    "The birds will want {today.appetite - appetite_spread} to {today.appetite + appetite_spread} ants.",
+    "",
+    columns([["Hour"] + hours.map(hour => clock(hour)), ["Chance of rain"] + rain], "lrrrrrr"),
+  ].join("\n")
+}
+
+fn outlook(game: Game) -> Text {
+  var days: List<Text> = ["Outlook"], airs: List<Text> = ["Air"], skies: List<Text> = ["Sky"]
+  for later, day in game.days_ahead() {
+    days.push(day_name(game.ledger.today() + 1 + later).first_bytes(3))
+    airs.push(day.air.name)
+    skies.push(day.sky.name)
+  }
+
+  columns([days, airs, skies], "l")
+}
+
+fn standings(game: Game, past: [Report]) -> Text {
+  var rows: List<List<Text>> = [
+    ["", "Nests", "Waiting", "Eaten", "Survived", "Word", "Thinks of you"],
+  ]
+  for colony in colonies.sorted_by(colony => -game.ledger.broods[colony].nests) {
+    brood = game.ledger.broods[colony]
+    rows.push([
+      name(colony),
+      "{brood.nests}",
+      "{brood.waiting}",
+      "{brood.eaten}",
+      "{brood.survived}",
+      record(past, colony),
+      if colony == player { "" } else { opinion(game.trust.levels[colony][player]) },
+    ])
+  }
+
+  "{columns(rows, "lrrrrll")}\n{circles(game.trust)}"
+}
+
+// A mark for each day: + for a promised flight, . for a day at home and X for a broken word.
+pub fn record(past: [Report], colony: Colony) -> Text {
+  past
+    .map(day => {
+      plan = day.plans[colony]
+      if not kept_word(day.words, colony, plan) { "X" } else if plan.sum() > 0 { "+" } else { "." }
+    })
+    .join("")
+}
+
+fn opinion(level: Level) -> Text {
+  if level < 0 {
+    "distrust ({level})"
+  } else if level < circle_level {
+    "open ({level})"
+  } else {
+    "friend ({level})"
+  }
+}
+
+fn circles(trust: Trust) -> Text {
+  all = trust.circles()
+  if all.is_empty() { return "  There are no circles." }
+  all.map(circle => "  Circle: {names(circle)}.").join("\n")
+}
+
+pub fn trust_table(trust: Trust) -> Text {
+  var rows: List<List<Text>> = [["Trust in:"] + colonies.map(colony => name(colony))]
+  for observer in colonies {
+    levels = colonies.map(subject => if subject == observer {
+      "."
+    } else {
+      "{trust.levels[observer][subject]}"
+    })
+
+    rows.push([name(observer)] + levels)
+  }
+
+  "{columns(rows, "lrrrrr")}\n{circles(trust)}"
+}
+
+pub fn announcement(call: Call) -> Text {
+  said = match call.heard {
+    :stay_home => "\"We stay home today.\""
+    :fly(ants, hour) => "\"{ants} of ours fly at {clock(hour)}.\""
+    :whisper(ants) => "\"{ants} of ours fly.\" The hour is whispered, and not to you."
+  }
+
+  "  {"{name(call.speaker)}:".pad_end(9)} {said}"
+}

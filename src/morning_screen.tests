@@ -1,0 +1,43 @@
+import ./game { Game }
+import ./rivals { Call }
+
+test "a whisper is shown without its hour" {
+  expect announcement(Call { speaker: 3, heard: :fly(40, 2) })
+    == `  Fire:     "40 of ours fly at 3pm."`
+  expect announcement(Call { speaker: 3, heard: :whisper(40) })
+    == `  Fire:     "40 of ours fly." The hour is whispered, and not to you.`
+}
+
+test "Monday has no standings, and Sunday no outlook" (seed: u64) {
+  var game = Game.new(seed), past = List<Report>()
+  expect dawn(game, past).starts_with("== Monday, day 1 of 7 =")
+  expect not dawn(game, past).contains("Nests") and dawn(game, past).contains("Outlook")
+
+  for _ in 0..6 { past.push(game.play_day(:stay_home, [0; 6])) }
+  expect dawn(game, past).contains("Nests") and not dawn(game, past).contains("Outlook")
+  expect dawn(game, past).lines().all(line => line.size <= 78)
+}
+
+test "the record marks a day at home, a kept promise and a broken one" (seed: u64) {
+  var game = Game.new(seed), past = List<Report>()
+  past.push(game.play_day(:stay_home, [0; 6]))
+  past.push(game.play_day(:fly(20, 0), [20, 0, 0, 0, 0, 0]))
+  past.push(game.play_day(:fly(20, 0), [0, 20, 0, 0, 0, 0]))
+  expect record(past, player) == ".+X"
+}
+
+test "each row of the trust table is one colony's opinions" {
+  var trust = Trust.new()
+  trust.levels[1][0] = -5
+  trust.levels[2][4] = 3
+  trust.levels[4][2] = 4
+  expect trust_table(trust).lines() == [
+    "  Trust in:  You  Wood  Meadow  Fire  Honeypot",
+    "  You          .     0       0     0         0",
+    "  Wood        -5     .       0     0         0",
+    "  Meadow       0     0       .     0         3",
+    "  Fire         0     0       0     .         0",
+    "  Honeypot     0     0       4     0         .",
+    "  Circle: Meadow and Honeypot.",
+  ]
+}
