@@ -10,7 +10,12 @@ import ./wording { clock, columns, day_name, heading, name, names }
 pub fn dawn(game: Game, past: [Report]) -> Text {
   today = game.ledger.today()
   var parts: List<Text> = [heading("{day_name(today)}, day {today + 1} of {day_count}")]
-  if not past.is_empty() { parts.push(standings(game, past)) }
+  if not past.is_empty() {
+    ranks =
+      standings(game, past, "Thinks of you", rival => opinion(game.trust.levels[rival][player]))
+    parts.push("{ranks}\n{circles(game.trust)}")
+  }
+
   parts.push(forecast(game))
   if not game.days_ahead().is_empty() { parts.push(outlook(game)) }
   parts.join("\n\n")
@@ -38,10 +43,9 @@ fn outlook(game: Game) -> Text {
   columns([days, airs, skies], "l")
 }
 
-fn standings(game: Game, past: [Report]) -> Text {
-  var rows: List<List<Text>> = [
-    ["", "Nests", "Waiting", "Eaten", "Survived", "Word", "Thinks of you"],
-  ]
+// The colonies by their nests. The last column has `title`, and a remark on each rival.
+pub fn standings(game: Game, past: [Report], title: Str, remark: fn(Colony) -> Text) -> Text {
+  var rows: List<List<Text>> = [["", "Nests", "Waiting", "Eaten", "Survived", "Word", title]]
   for colony in colonies.sorted_by(colony => -game.ledger.broods[colony].nests) {
     brood = game.ledger.broods[colony]
     rows.push([
@@ -51,15 +55,15 @@ fn standings(game: Game, past: [Report]) -> Text {
       "{brood.eaten}",
       "{brood.survived}",
       record(past, colony),
-      if colony == player { "" } else { opinion(game.trust.levels[colony][player]) },
+      if colony == player { "" } else { remark(colony) },
     ])
   }
 
-  "{columns(rows, "lrrrrll")}\n{circles(game.trust)}"
+  columns(rows, "lrrrrll")
 }
 
 // A mark for each day: + for a promised flight, . for a day at home and X for a broken word.
-pub fn record(past: [Report], colony: Colony) -> Text {
+fn record(past: [Report], colony: Colony) -> Text {
   past
     .map(day => {
       plan = day.plans[colony]

@@ -1,0 +1,60 @@
+import arrays
+import ./afternoon
+import ./basics { Plans, colony_count }
+import ./promises { Promise, Word, Words }
+import ./weather { Weather }
+
+fn evening(promises: [Promise; colony_count], plans: Plans, weather: Weather) -> List<Text> {
+  words: Words =
+    arrays.filled_by(turn => Word { promise: promises[turn], turn, hidden_from: [false; 5] })
+  report = Report {
+    words,
+    plans,
+    weather,
+    afternoon: afternoon.fly(plans, weather, [0, 1, 2, 3, 4]),
+  }
+
+  shown = dusk(report, Trust.new(), Trust.new().after(words, plans))
+  shown.lines().map(line => "{line}")
+}
+
+test "a day of betrayal and rain" {
+  promises: [Promise; 5] = [:fly(60, 1), :fly(60, 1), :fly(60, 1), :fly(50, 2), :stay_home]
+  plans: Plans = [
+    [0, 0, 60, 0, 0, 0],
+    [0, 60, 0, 0, 0, 0],
+    [0, 60, 0, 0, 0, 0],
+    [0, 0, 50, 0, 0, 0],
+    [1, 0, 0, 0, 30, 0],
+  ]
+  expect evening(promises, plans, Weather { air: :mild, rain_from: 3, appetite: 81 }) == [
+    "The air turns out mild, and the birds want 81 ants.",
+    "  1pm  1 ant rises. The birds leave none, and want more.",
+    "  2pm  120 ants rise. The birds eat 80, and are full.",
+    "  3pm  110 ants rise. The birds are too full to move.",
+    "  4pm  Rain sets in, and nobody else can fly.",
+    "",
+    "             Promised  1pm  2pm  3pm  4pm   5pm  6pm  Eaten  Survived  Nests",
+    "  You       60 at 2pm    .    .   60    .     .    .      0        60     18",
+    "  Wood      60 at 2pm    .   60    .    .     .    .     40        20      6",
+    "  Meadow    60 at 2pm    .   60    .    .     .    .     40        20      6",
+    "  Fire      50 at 3pm    .    .   50    .     .    .      0        50     15",
+    "  Honeypot       home    1    .    .    .  (30)    .      1         0      0",
+    "  (Ants in brackets were rained off, and are still waiting.)",
+    "",
+    "You broke your word, and let down Wood and Meadow.",
+    "Fire hung back an hour, which annoyed Wood, Meadow and you.",
+    "Honeypot broke its word.",
+    "You have lost the trust of Wood, Meadow, Fire and Honeypot.",
+  ]
+}
+
+test "a quiet day" (weather: Weather) {
+  expect evening([:stay_home; 5], [[0; 6]; 5], weather) == ["Nobody flies. The birds go hungry."]
+}
+
+test "the verdict" {
+  expect verdict([0], 70) == "You win, with 70 new nests!"
+  expect verdict([3], 1) == "Fire wins, with 1 new nest."
+  expect verdict([0, 2], 64) == "The win is shared by Meadow and you, with 64 new nests each."
+}
