@@ -71,16 +71,14 @@ fn flights(report: Report) -> Text {
   }
 
   grid = columns(rows, "lrrrrrrrrrr")
-  if grid.contains("(") {
-    "{grid}\n  (Ants in brackets were rained off, and are still waiting.)"
-  } else {
-    grid
-  }
+  start = report.weather.rain_from else return grid
+  if report.plans.all(plan => plan[start..].sum() == 0) { return grid }
+  "{grid}\n  The ants released from {clock(start)} on were rained off, and are still waiting."
 }
 
 fn released(report: Report, colony: Colony, hour: Hour) -> Text {
   ants = report.plans[colony][hour]
-  if ants == 0 { "." } else if report.weather.is_raining(hour) { "({ants})" } else { "{ants}" }
+  if ants == 0 { "." } else { "{ants}" }
 }
 
 // What the others hold against this colony, if anything.

@@ -34,13 +34,13 @@ test "a day of betrayal and rain" {
     "  3pm  110 ants rise. The birds are too full to move.",
     "  4pm  Rain sets in, and nobody else can fly.",
     "",
-    "             Promised  1pm  2pm  3pm  4pm   5pm  6pm  Eaten  Survived  Nests",
-    "  You       60 at 2pm    .    .   60    .     .    .      0        60     18",
-    "  Wood      60 at 2pm    .   60    .    .     .    .     40        20      6",
-    "  Meadow    60 at 2pm    .   60    .    .     .    .     40        20      6",
-    "  Fire      50 at 3pm    .    .   50    .     .    .      0        50     15",
-    "  Honeypot       home    1    .    .    .  (30)    .      1         0      0",
-    "  (Ants in brackets were rained off, and are still waiting.)",
+    "             Promised  1pm  2pm  3pm  4pm  5pm  6pm  Eaten  Survived  Nests",
+    "  You       60 at 2pm    .    .   60    .    .    .      0        60     18",
+    "  Wood      60 at 2pm    .   60    .    .    .    .     40        20      6",
+    "  Meadow    60 at 2pm    .   60    .    .    .    .     40        20      6",
+    "  Fire      50 at 3pm    .    .   50    .    .    .      0        50     15",
+    "  Honeypot       home    1    .    .    .   30    .      1         0      0",
+    "  The ants released from 4pm on were rained off, and are still waiting.",
     "",
     "You broke your word, and let down Wood and Meadow.",
     "Fire hung back an hour, which annoyed Wood, Meadow and you.",

@@ -1,1 +1,98 @@
-fn main() { Console.print("THE DAY THE ANTS FLY") }
+// antsfly [--seed N]
+//
+// Plays one week, reading and printing whole lines. This is the only module that uses ports.
+import cli
+import io
+import system
+import ./basics { Plan }
+import ./commands
+import ./evening_screen
+import ./game { Game, Report, player }
+import ./help
+import ./morning_screen
+import ./promises { Promise }
+
+// The Day the Ants Fly: a game of timing and loose promises among five ant colonies.
+data Options {
+  seed: u64?,  // play the week with this number again
+}
+
+Options is cli.Cli { seed as "--seed N" }
+
+// The player quit, or the input ended.
+type Left {}
+
+fn show(text: Str) { Console.print("\n{text}") }
+
+// Asks until the player gives an answer that `parse` accepts.
+fn ask<T: Owned>(game: Game, question: Str, parse: fn(Str) -> T fails commands.Mistake) -> T {
+  loop {
+    show(question)
+    typed = io.read_stdin_line(system.no_limit) else fail Left {}
+    line = typed.utf8_lossy()
+    match commands.parse_aside(line) {
+      some(:help) => show(help.rules)
+      some(:trust) => show(morning_screen.trust_table(game.trust))
+      some(:quit) => fail Left {}
+      none => {
+        return parse(line) catch mistake {
+          Console.print(mistake.message())
+          continue
+        }
+      }
+    }
+  }
+}
+
+fn hold_meeting(game: Game) -> Promise {
+  earlier = game.view(player, game.meeting(none)).calls
+  show(
+    if earlier.is_empty() {
+      "The colonies meet, and you speak first."
+    } else {
+      "The colonies meet."
+    }
+  )
+  for call in earlier { Console.print(morning_screen.announcement(call)) }
+
+  ready = game.ledger.ready(player)
+  question = "You have {ready} ants ready. What do you promise? (\"{ready} at 3\" or \"home\")"
+  promise = ask(game, question, line => commands.parse_promise(line, ready))
+  show(morning_screen.replies(game, promise))
+  promise
+}
+
+fn ask_releases(game: Game, promise: Promise) -> Plan {
+  question = `What do you secretly release? ("keep" your word, "20 at 3, rest at 4", "home")`
+  ask(game, question, line => commands.parse_releases(line, game.ledger.ready(player), promise))
+}
+
+fn play_week(seed: u64) {
+  var game = Game.new(seed), past = List<Report>()
+  while not game.ledger.is_over() {
+    show(morning_screen.dawn(game, past))
+    promise = hold_meeting(game)
+    plan = ask_releases(game, promise)
+    morning_trust = game.trust
+    report = game.play_day(promise, plan)
+    show(evening_screen.dusk(report, morning_trust, game.trust))
+    past.push(report)
+  }
+
+  show(evening_screen.finale(game, past))
+}
+
+fn main() -> u8 {
+  options = cli.read<Options>("antsfly") catch e { return cli.report(e) }
+  seed = options.seed else u64(Random.below(1_000_000))
+  Console.print(help.introduction)
+  play_week(seed) catch e {
+    match e {
+      Left(_) => show("You leave before the week is over.")
+      io.Error(reason) => return io.report(1, "antsfly: {reason}")
+    }
+  }
+
+  Console.print("To play this week again, use --seed {seed}.")
+  0
+}

@@ -1,7 +1,7 @@
 // What the player sees before choosing: the standings, the forecast and the announcements.
-import ./basics { Colony, colonies, day_count, hours }
+import ./basics { Colony, Hour, colonies, day_count, hours }
 import ./game { Game, Report, player }
-import ./promises { kept_word }
+import ./promises { Heard, Promise, kept_word }
 import ./rivals { Call }
 import ./trust { Level, Trust, circle_level }
 import ./weather { appetite_spread }
@@ -111,4 +111,29 @@ pub fn announcement(call: Call) -> Text {
   }
 
   "  {"{name(call.speaker)}:".pad_end(9)} {said}"
+}
+
+// The player's own word, and what the colonies that speak after it say.
+pub fn replies(game: Game, promise: Promise) -> Text {
+  word = game.words(promise)[player]
+  calls = game.view(player, game.meeting(promise)).calls
+  var lines =
+    [Call { speaker: player, heard: word.heard_by(player) }].map(call => announcement(call))
+  shunned = colonies.filter(colony => word.heard_by(colony) is :whisper(_))
+  if not shunned.is_empty() {
+    lines.push("            You keep the hour from {names(shunned)}.")
+  }
+
+  for call in calls[word.turn..] { lines.push(announcement(call)) }
+
+  // A whisper might have named the same hour, and saying whether it did would give that away.
+  if promise is :fly(_, hour) and not calls.any(call => may_be_at(call.heard, hour)) {
+    lines.push("Nobody else promised {clock(hour)}, so you may stay home without blame.")
+  }
+
+  lines.join("\n")
+}
+
+fn may_be_at(heard: Heard, hour: Hour) -> Bool {
+  heard is :whisper(_) or (heard is :fly(_, theirs) and theirs == hour)
 }

@@ -41,3 +41,10 @@ test "each row of the trust table is one colony's opinions" {
     "  Circle: Meadow and Honeypot.",
   ]
 }
+
+test "the player is told that staying home is blameless only when it is" (seed: u64, hour: Hour) {
+  var game = Game.new(seed)
+  promise = Promise.fly(20, hour)
+  is_excused = replies(game, promise).contains("without blame")
+  expect record([game.play_day(promise, [0; 6])], player) == if is_excused { "." } else { "X" }
+}

@@ -1,6 +1,29 @@
 #!/bin/sh
-# Tests the built program, $PROGRAM. It runs in an empty folder.
+# Plays the built program, $PROGRAM. It runs in an empty folder.
 set -e
 
-"$PROGRAM" > out
-grep -q 'THE DAY THE ANTS FLY' out
+week() {
+  for day in 1 2 3 4 5 6 7; do printf '%s\n%s\n' "$1" "$2"; done
+}
+
+# Plays a week, and checks that it fits the screen and that every table accounts for 300 ants each.
+check_week() {
+  "$PROGRAM" --seed "$1" < moves > out
+  grep -q 'The week is over' out
+  awk 'length > 78 { print "too wide: " $0; exit 1 }' out
+  awk '/Nests +Waiting/ { left = 5; next }
+       left > 0 { left--; rows++; if ($3 + $4 + $5 != 300) { print "lost ants: " $0; exit 1 } }
+       END { if (rows != 35) exit 1 }' out
+}
+
+for seed in $(seq 1 20) 18446744073709551615; do
+  week 'all at 2' keep > moves
+  check_week "$seed"
+  week 'all at 3' '10 at 1, 10 at 2, rest at 6' > moves
+  check_week "$seed"
+done
+
+# The whole brood at once, after a line of a megabyte.
+{ head -c 1000000 /dev/zero | tr '\0' 9; echo; week home keep | head -n 12; echo '300 at 1'; echo keep; } > moves
+check_week 1
+grep -q '300 at 1pm' out

@@ -1,0 +1,41 @@
+// The introduction and the rules, as the player reads them.
+
+pub const introduction = """
+  THE DAY THE ANTS FLY
+
+  Your colony has 300 winged ants, and one week to found more nests than four
+  rivals. Your ants can mate only with theirs, so you must fly together. But
+  whoever goes up first feeds the birds, and everyone remembers a broken word.
+
+  Each morning you make a promise. Then you choose, in secret, what you really
+  do. Type "help" for the rules, "trust" to see who trusts whom, or "quit".
+  """
+
+pub const rules = """
+  ANTS     60 are ready on Monday, and 40 more get their wings each morning.
+           Those you hold back stay ready. After Sunday they count for nothing.
+  BIRDS    They eat the first ants up, until they're full for the day. Colonies
+           that rise in the same hour share the loss in proportion.
+  NESTS    Each survivor needs a mate: another colony's survivor from the same
+           hour. Those from the hour before or after count as a third. Of 100
+           who mate, 40 found nests in sultry air, 30 in mild and 20 in gusty.
+  WEATHER  Once rain sets in, nobody else flies that day, and the ants wait.
+           The forecast's air is wrong one day in four, and the outlook's more.
+  WORD     You keep it if the promised hour gets at least three quarters of the
+           number you promised, and three quarters of all that you release.
+           If nobody else promised your hour, you may stay home instead.
+  TRUST    It runs from -5 to 5. A kept flight of 20 or more earns 1, or 2 from
+           those who flew in that hour. A broken word costs 2, or 5 with those
+           who flew at the hour you promised. Naming the hour after one that
+           you've heard costs 4 with those who named it. A quiet, honest day
+           wears a grudge down by 1.
+  CIRCLES  Colonies that trust each other at 3 or more form a circle, and follow
+           each other's calls. If one member distrusts you (below 0), the whole
+           circle keeps its hour from you.
+  RECORD   In the Word column, + is a flight as promised, . is a day at home
+           and X is a broken word.
+
+  To promise:  40 at 3   all at 3   home
+  To release:  keep   home   40 at 4   30 at 3, rest at 4
+  Any time:    help   trust   quit
+  """

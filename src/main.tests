@@ -1,0 +1,70 @@
+// These tests run the real main on a simulated machine.
+import server/scenarios { becomes_true, run_command, start_command }
+import ./basics { day_count }
+
+fn with_tool(scene: fn()) { scenarios.run(main, autostart: false, scene) }
+
+const bold_week = "all at 2\nkeep\n".repeat(day_count)
+
+test "a whole week ends with a verdict, and the seed that it names replays it" with scenarios {
+  with_tool(() => {
+    first = run_command("", input: bold_week)
+    expect first.exit_code == 0 and first.stderr == ""
+    expect first.stdout.contains("== The week is over") and first.stdout.contains(" new nest")
+
+    seed = first.stdout.cut_text("--seed ").1 else panic("the seed is printed")
+    expect run_command("--seed {seed.trim().trim_suffix(".")}", input: bold_week) == first
+  })
+}
+
+test "nothing is revealed until the player has chosen" with scenarios {
+  with_tool(() => {
+    process = start_command("--seed 12")
+    expect becomes_true(1s, () => process.stdout().contains("What do you promise?"))
+
+    process.type_text("60 at 2\n")
+    expect becomes_true(
+      1s,
+      () => process.stdout().ends_with("\"home\")\n") and process.stdout().contains("secretly"),
+    )
+    expect not process.stdout().contains("turns out") and not process.stdout().contains("Promised")
+
+    process.type_text("keep\n")
+    expect becomes_true(1s, () => process.stdout().contains("Promised"))
+
+    process.type_text("quit\n")
+    expect process.wait_for_exit(1s) == 0
+  })
+}
+
+test "mistakes and asides cost no turn" with scenarios {
+  with_tool(() => {
+    clumsy = run_command("--seed 5", input: concat([
+      [0xff, '\n'],
+      "\n61 at 2\nhelp\ntrust\n",
+      bold_week,
+    ])).stdout
+    expect clumsy.count("I didn't follow that.") == 2
+    expect clumsy.contains("You have only 60 ants ready today.")
+    expect clumsy.contains(help.rules) and clumsy.contains("Trust in:")
+    expect clumsy.cut_text("== Tuesday").1
+      == run_command("--seed 5", input: bold_week).stdout.cut_text("== Tuesday").1
+  })
+}
+
+test "quitting, or the end of the input, leaves without a winner" with scenarios {
+  input = each("", "quit\nhome\n", "home\n", "home\nQUIT\nhome\n")
+  with_tool(() => {
+    result = run_command("--seed 5", input: input)
+    expect result.exit_code == 0 and not result.stdout.contains("== Tuesday")
+    expect result.stdout.ends_with(
+      "before the week is over.\nTo play this week again, use --seed 5.\n"
+    )
+  })
+}
+
+test "a bad seed is refused" with scenarios {
+  with_tool(() => {
+    expect run_command(each("--seed x", "--seed -1")).exit_code == 2
+  })
+}
