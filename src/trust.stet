@@ -1,6 +1,6 @@
 // What each colony thinks of the others, and the circles that grow out of it.
 import arrays
-import ./basics { Colony, Plan, Plans, colonies, colony_count }
+import ./basics { Colony, Plan, Plans, colonies, colony_count, hours }
 import ./promises { Words, kept_word }
 
 pub const highest_level = 5
@@ -26,22 +26,31 @@ pub table Conduct | change: Int {
   stayed_out      | 0   // It kept its word, and risked little or nothing.
   hung_back       | -4  // It heard our hour, and openly chose the one after it.
   lied            | -2  // It broke its word.
-  let_us_down     | -5  // It broke its word, and we flew at the hour that it had promised.
+  let_us_down     | -5  // It broke its word, and either stood us up or flew an hour behind us.
 }
 
 pub fn conduct(words: Words, plans: Plans, observer: Colony, subject: Colony) -> Conduct {
   claim (result is :lied | :let_us_down) == not kept_word(words, subject, plans[subject])
 
-  is_kept = kept_word(words, subject, plans[subject])
-  hour = words[subject].promise.hour() else return if is_kept { :stayed_out } else { :lied }
-  were_we_there = plans[observer][hour] > 0
-  if not is_kept {
-    return if were_we_there { :let_us_down } else { :lied }
+  promised_hour = words[subject].promise.hour()
+  were_we_there = promised_hour is some(at) and plans[observer][at] > 0
+  if not kept_word(words, subject, plans[subject]) {
+    return if were_we_there or follows(plans[observer], plans[subject]) {
+      :let_us_down
+    } else {
+      :lied
+    }
   }
 
+  hour = promised_hour else return :stayed_out
   if is_hanging_back(words, observer, subject) { return :hung_back }
   if plans[subject][hour] < serious_flight { return :stayed_out }
   if were_we_there { :flew_beside } else { :flew_apart }
+}
+
+// Whether they released ants an hour after some of ours.
+fn follows(ours: Plan, theirs: Plan) -> Bool {
+  hours[1..].any(hour => ours[hour - 1] > 0 and theirs[hour] > 0)
 }
 
 pub fn is_hanging_back(words: Words, leader: Colony, follower: Colony) -> Bool {

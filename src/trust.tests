@@ -95,3 +95,10 @@ test "a call that nobody answered can be called off, but not moved" {
   plans[0] = [0, 50, 0, 0, 0, 0]
   expect conduct(words, plans, 3, 0) == :lied
 }
+
+test "no lie makes it cheaper to fly an hour behind the swarm" (cover: Promise) {
+  words = spoken([:fly(50, 1), :fly(50, 1), :stay_home, :stay_home, cover])
+  var plans = as_promised(words)
+  plans[4] = [0, 0, 50, 0, 0, 0]
+  expect Trust.new().after(words, plans).levels[0][4] <= -4
+}
