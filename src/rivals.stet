@@ -85,10 +85,6 @@ pub fn Temperament.announce(self, view: View, edit rng: random.Rng) -> Promise {
   claim if result is :fly(ants, _) { ants <= view.ready }
 
   joined = view.hour_to_join()
-  if joined is none and view.speakers_to_come() == 0 and not view.heard_whispers() {
-    return :stay_home
-  }
-
   pull = if joined is some(hour) {
     min(view.company_at(hour) / 15, 12)
   } else if view.heard_whispers() {
@@ -103,7 +99,16 @@ pub fn Temperament.announce(self, view: View, edit rng: random.Rng) -> Promise {
   // On a middling day it holds some back for a better one.
   share = if wish >= 6 or view.is_last_day() { view.ready } else { view.ready * 2 / 3 / 5 * 5 }
   ants = Promised.of(share) else return :stay_home
-  :fly(ants, joined else view.draw_hour(edit rng))
+  promise = Promise.fly(ants, joined else view.draw_hour(edit rng))
+  if view.speakers_to_come() == 0 and view.is_wasted(promise) { :stay_home } else { promise }
+}
+
+// Whether this flight would do little but feed the birds, when the ants could wait for another day.
+fn View.is_wasted(self, promise: Promise) -> Bool {
+  if @heard_whispers() { return false }
+
+  nests = @expected_nests(promise.plan())
+  if @is_last_day() { nests == 0.0 } else { nests < 0.1 * F64(promise.plan().sum()) }
 }
 
 // The nests that this plan would found if it stayed dry and everyone we heard kept their word.
@@ -124,11 +129,7 @@ pub fn Temperament.release(self, view: View, promise: Promise, edit rng: random.
 
   :fly(ants, hour) = promise else return promise.plan()
   partners = view.calls.filter(call => call.heard is :fly(_, theirs) and theirs == hour)
-  if partners.is_empty()
-      and not view.heard_whispers()
-      and view.expected_nests(promise.plan()) == 0.0 {
-    return Promise.stay_home.plan()
-  }
+  if partners.is_empty() and view.is_wasted(promise) { return Promise.stay_home.plan() }
 
   next_hour = Hour.of(hour + 1) else return promise.plan()
   late = Promise.fly(ants, next_hour).plan()

@@ -89,3 +89,12 @@ test "the wary pay a liar back" {
 test "nobody betrays a flight that's too small to fill the birds" {
   expect betrayals(each(Temperament.all), morning(everyone_else(:fly(20, 2)))) == 0
 }
+
+test "the last to speak doesn't join a flight that the birds would eat whole" (
+  temperament: Temperament,
+  seed: u64,
+) {
+  var view = morning(everyone_else(:stay_home)), rng = random.new(seed)
+  view.calls[0].heard = :fly(40, 2)
+  expect temperament.announce(view, edit rng) == :stay_home
+}
