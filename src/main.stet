@@ -56,7 +56,7 @@ fn hold_meeting(game: Game) -> Promise {
   for call in earlier { Console.print(morning_screen.announcement(call)) }
 
   ready = game.ledger.ready(player)
-  question = "You have {ready} ants ready. What do you promise? (\"{ready} at 3\" or \"home\")"
+  question = morning_screen.promise_question(ready, earlier)
   promise = ask(game, question, line => commands.parse_promise(line, ready))
   show(morning_screen.replies(game, promise))
   promise

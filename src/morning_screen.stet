@@ -1,5 +1,5 @@
 // What the player sees before choosing: the standings, the forecast and the announcements.
-import ./basics { Colony, Hour, colonies, day_count, hours }
+import ./basics { Ants, Colony, Hour, colonies, day_count, hours }
 import ./game { Game, Report, player }
 import ./promises { Heard, Promise, kept_word }
 import ./rivals { Call }
@@ -111,6 +111,16 @@ pub fn announcement(call: Call) -> Text {
   }
 
   "  {"{name(call.speaker)}:".pad_end(9)} {said}"
+}
+
+// The example joins the latest call, so that a new player who copies it has company.
+pub fn promise_question(ready: Ants, earlier: [Call]) -> Text {
+  var example: Hour = 1
+  for call in earlier {
+    if call.heard is :fly(_, hour) { example = hour }
+  }
+
+  "You have {ready} ants ready. What do you promise? (\"{ready} at {example + 1}\" or \"home\")"
 }
 
 // The player's own word, and what the colonies that speak after it say.

@@ -48,3 +48,8 @@ test "the player is told that staying home is blameless only when it is" (seed: 
   is_excused = replies(game, promise).contains("without blame")
   expect record([game.play_day(promise, [0; 6])], player) == if is_excused { "." } else { "X" }
 }
+
+test "the example promise joins an hour that was called" {
+  expect promise_question(60, [Call { speaker: 1, heard: :fly(40, 4) }]).contains(`"60 at 5"`)
+  expect promise_question(60, [Call { speaker: 1, heard: :whisper(40) }]).contains(`"60 at 2"`)
+}
