@@ -9,7 +9,11 @@ pub type Grid = [Counts; hour_count]
 
 pub data Afternoon { flying: Grid, eaten: Grid, survived: Grid, nests: Grid }
 
-pub fn colony_total(grid: Grid, colony: Colony) -> Int { grid.sum(counts => counts[colony]) }
+pub fn colony_total(grid: Grid, colony: Colony) -> Int {
+  claim result == range_list(0, hour_count).sum(hour => grid[hour][colony])
+
+  grid.sum(counts => counts[colony])
+}
 
 // The ants of every colony, over the hours before `end`.
 pub spec fn total_before(grid: Grid, end: Int) -> Int {

@@ -61,6 +61,11 @@ fn Game.shuffled_colonies(self, draw: Draw) -> [Colony; colony_count] {
   order
 }
 
+fn Game.lots(self) -> Lots {
+  order = @shuffled_colonies(:lots)
+  arrays.filled_by(colony => order[colony])
+}
+
 // What has been said so far this morning.
 pub type Meeting = [Word?; colony_count]
 
@@ -152,14 +157,15 @@ pub fn Game.play_day(edit self, promise: Promise, plan: Plan) -> Report {
     result.plans[rival] == (old self).rival_plan(rival, result.words)
   }
 
+  // The afternoon that's reported is the one that those releases make.
+  claim result.afternoon == afternoon.fly(result.plans, result.weather, (old self).lots())
+
   words = @words(promise)
   var plans: Plans = [plan; colony_count]
   for rival in 1..colony_count { plans[rival] = @rival_plan(rival, words) }
 
   todays_weather = @weather()
-  order = @shuffled_colonies(:lots)
-  lots: Lots = arrays.filled_by(colony => order[colony])
-  flight = @ledger.fly(plans, todays_weather, lots)
+  flight = @ledger.fly(plans, todays_weather, @lots())
   @trust = @trust.after(words, plans)
   Report { words, plans, weather: todays_weather, afternoon: flight }
 }
