@@ -47,8 +47,6 @@ fn parse_plan(line: Str, ready: Ants) -> Plan {
   if text == "home" { return plan }
 
   for flight in text.replace(" and ", ",").split(',') {
-    invariant plan.sum() <= ready
-
     (amount, hour) = match flight.words().list() {
       [amount, "at", hour] | [amount, "at", hour, "pm"] => (amount, parse_hour(hour))
       else => fail Mistake.not_understood

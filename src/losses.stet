@@ -70,6 +70,8 @@ fn next_to_lose(owed: [Int; colony_count], lots: Lots) -> Colony {
   next
 }
 
+// So while ants are left to take, some colony is below its share. At the end, the shortfalls
+// cancel.
 proof fn shortfalls_add_up(flying: Counts, eaten: Int, lost: Counts) {
   claim shortfall(flying, eaten, lost, 0)
       + shortfall(flying, eaten, lost, 1)
