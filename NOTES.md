@@ -17,3 +17,19 @@
 5. Nobody sees my releases before choosing theirs, and I don't see theirs before choosing mine.
 6. Keeping my word is never taken for a lie, and breaking it never earns trust.
 7. The colony with the most new nests wins.
+
+## Other rules
+The game's `help` (src/help.stet) gives the numbers for hatching, birds, nests, weather, promises,
+trust and circles. Besides those:
+- The order of speaking is drawn afresh each morning, as are the lots that break ties in rounding.
+- A promise names one hour, and no more ants than are ready. Releases can be split over any hours.
+- Ants that are too young to fly, held back or rained off all count as waiting.
+- Every release is revealed in the evening, and judged, even if it was rained off.
+- A whisper hides the hour but not the number. A colony that joins a whispered hour keeps the secret.
+- The player's colony forms opinions, joins circles and whispers by the same rules as the others.
+- The largest group of mutual friends forms a circle first, and no colony is in two.
+- The rivals are steady, eager, wary and sly, one of each, and which is which is told at the end.
+  They know only what a player in their place would.
+- Colonies that tie for the most nests share the win.
+- A line that isn't understood is asked for again, and costs nothing.
+- Quitting, or the end of the input, exits with 0 and names no winner. The seed is printed last.
