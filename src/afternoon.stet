@@ -1,6 +1,7 @@
 // One afternoon's flight: who got into the air, who was eaten, and who founded nests.
-import arrays
-import ./basics { Ants, Colony, Counts, Hour, Lots, Plans, Swarm, colony_count, hour_count }
+import ./basics {
+  Ants, Colony, Counts, Hour, Lots, Plans, Swarm, colony_count, hour_count, per_colony,
+}
 import ./losses
 import ./weather { Air, Weather }
 
@@ -65,15 +66,21 @@ pub fn fly(plans: Plans, weather: Weather, lots: Lots) -> Afternoon {
   var eaten = flying, survived = flying, nests = flying
   var hunger: Swarm = weather.appetite
   for hour in 0..hour_count {
-    if not weather.is_raining(hour) { flying[hour] = arrays.filled_by(at => plans[at][hour]) }
+    // Saying what the birds have had so far keeps the proof about their appetite quick.
+    invariant hunger == weather.appetite - total_before(eaten, hour)
+    invariant every end in 0..=hour {
+      total_before(eaten, end) == min(weather.appetite, total_before(flying, end))
+    }
+
+    if not weather.is_raining(hour) { flying[hour] = per_colony(at => plans[at][hour]) }
     meal = min(hunger, flying[hour].sum())
     eaten[hour] = losses.share(flying[hour], meal, lots)
-    survived[hour] = arrays.filled_by(at => flying[hour][at] - eaten[hour][at])
+    survived[hour] = per_colony(at => flying[hour][at] - eaten[hour][at])
     hunger -= meal
   }
 
   for hour in 0..hour_count {
-    nests[hour] = arrays.filled_by(colony => nests_founded(survived, hour, colony, weather.air))
+    nests[hour] = per_colony(colony => nests_founded(survived, hour, colony, weather.air))
   }
 
   Afternoon { flying, eaten, survived, nests }

@@ -34,3 +34,7 @@ pub type Plans = [Plan; colony_count]
 
 // A lot for each colony. The highest comes first.
 pub type Lots = [Int; colony_count]
+
+pub fn per_colony<T>(value: fn(Colony) -> T) -> [T; colony_count] {
+  [value(0), value(1), value(2), value(3), value(4)]
+}

@@ -1,12 +1,10 @@
-import arrays
 import ./afternoon
-import ./basics { Plans, colony_count }
+import ./basics { Plans, colony_count, per_colony }
 import ./promises { Promise, Word, Words }
 import ./weather { Weather }
 
 fn evening(promises: [Promise; colony_count], plans: Plans, weather: Weather) -> List<Text> {
-  words: Words =
-    arrays.filled_by(turn => Word { promise: promises[turn], turn, hidden_from: [false; 5] })
+  words: Words = per_colony(turn => Word { promise: promises[turn], turn, hidden_from: [false; 5] })
   report = Report {
     words,
     plans,

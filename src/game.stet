@@ -1,9 +1,8 @@
 // A week's game. Everything random comes from the seed, so a seed and the player's choices replay
 // it.
-import arrays
 import random
 import ./afternoon { Afternoon }
-import ./basics { Colony, Day, Lots, Plan, Plans, colonies, colony_count, day_count }
+import ./basics { Colony, Day, Lots, Plan, Plans, colonies, colony_count, day_count, per_colony }
 import ./ledger { Ledger }
 import ./promises { Promise, Word, Words }
 import ./rivals { Call, Temperament, View }
@@ -63,7 +62,7 @@ fn Game.shuffled_colonies(self, draw: Draw) -> [Colony; colony_count] {
 
 fn Game.lots(self) -> Lots {
   order = @shuffled_colonies(:lots)
-  arrays.filled_by(colony => order[colony])
+  per_colony(colony => order[colony])
 }
 
 // What has been said so far this morning.
@@ -127,7 +126,7 @@ fn Game.kept_in_dark(
     .filter_map(said => said)
     .filter(word => word.heard_by(speaker) is :fly(_, hour) and promise.hour() == hour)
   shunned = @trust.shunned_by(speaker)
-  arrays.filled_by(listener => shunned[listener] or joined.any(word => word.hidden_from[listener]))
+  per_colony(listener => shunned[listener] or joined.any(word => word.hidden_from[listener]))
 }
 
 pub fn Game.words(self, players_promise: Promise) -> Words {
@@ -136,7 +135,7 @@ pub fn Game.words(self, players_promise: Promise) -> Words {
   }
 
   meeting = @meeting(players_promise)
-  arrays.filled_by(colony => meeting[colony] else panic("everyone speaks once the player has"))
+  per_colony(colony => meeting[colony] else panic("everyone speaks once the player has"))
 }
 
 // A rival's releases follow from the morning alone. Nobody's releases are among the arguments.
@@ -144,7 +143,7 @@ fn Game.rival_plan(self, rival: Colony, words: Words) -> Plan {
   claim result.sum() <= words[rival].promise.plan().sum()
 
   var rng = @dice(:plan, @ledger.today(), rival)
-  view = @view(rival, arrays.filled_by(colony => words[colony]))
+  view = @view(rival, per_colony(colony => words[colony]))
   @temperament(rival).release(view, words[rival].promise, edit rng)
 }
 

@@ -1,7 +1,8 @@
 // The account of every colony's ants over the week, and who is winning.
-import arrays
 import ./afternoon { Afternoon, colony_total }
-import ./basics { Ants, Colony, Day, Lots, Plans, brood_size, colonies, colony_count, day_count }
+import ./basics {
+  Ants, Colony, Day, Lots, Plans, brood_size, colonies, colony_count, day_count, per_colony,
+}
 import ./weather { Weather }
 
 // How many more of a colony's ants get their wings each morning after Monday.
@@ -63,7 +64,7 @@ pub fn Ledger.fly(edit self, plans: Plans, weather: Weather, lots: Lots) -> Afte
     colony_total(flight.flying, colony) <= plans[colony].sum()
   }
 
-  @broods = arrays.filled_by(colony => @broods[colony].after(flight, colony))
+  @broods = per_colony(colony => @broods[colony].after(flight, colony))
   @days_done += 1
   flight
 }

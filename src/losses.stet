@@ -1,6 +1,5 @@
 // How the ants that the birds eat in one hour are shared among the colonies that were flying.
-import arrays
-import ./basics { Colony, Counts, Lots, Swarm, colony_count }
+import ./basics { Colony, Counts, Lots, Swarm, colony_count, per_colony }
 
 // How far a colony's loss falls short of its exact share, in units of 1 / (all the ants flying).
 pub spec fn shortfall(flying: Counts, eaten: Int, lost: Counts, colony: Colony) -> Int {
@@ -46,7 +45,7 @@ pub fn share(flying: Counts, eaten: Swarm, lots: Lots) -> Counts {
 
     invariant is_rounded_fairly(flying, eaten, lost, lots)
 
-    owed: [Int; colony_count] = arrays.filled_by(at => flying[at] * eaten - lost[at] * total)
+    owed: [Int; colony_count] = per_colony(at => flying[at] * eaten - lost[at] * total)
     proof shortfalls_add_up(flying, eaten, lost)
     next = next_to_lose(owed, lots)
     prove owed[next] > 0

@@ -1,6 +1,5 @@
 // What each colony thinks of the others, and the circles that grow out of it.
-import arrays
-import ./basics { Colony, Plan, Plans, colonies, colony_count, hours }
+import ./basics { Colony, Plan, Plans, colonies, colony_count, hours, per_colony }
 import ./promises { Words, kept_word }
 
 pub const highest_level = 5
@@ -83,7 +82,7 @@ pub fn Trust.after(self, words: Words, plans: Plans) -> Trust {
   }
 
   Trust {
-    levels: arrays.filled_by(observer => arrays.filled_by(subject => {
+    levels: per_colony(observer => per_colony(subject => {
       level = @levels[observer][subject]
       if observer == subject { return level }
       level_after(level, conduct(words, plans, observer, subject))
@@ -125,5 +124,5 @@ pub fn Trust.circle_of(self, colony: Colony) -> List<Colony> {
 // A speaker keeps its hour from anyone whom it, or a member of its circle, distrusts.
 pub fn Trust.shunned_by(self, speaker: Colony) -> [Bool; colony_count] {
   circle = @circle_of(speaker)
-  arrays.filled_by(listener => circle.any(member => @levels[member][listener] < 0))
+  per_colony(listener => circle.any(member => @levels[member][listener] < 0))
 }

@@ -1,13 +1,12 @@
-import arrays
-import ./basics { Colony, Plans, colonies, colony_count }
+import ./basics { Colony, Plans, colonies, colony_count, per_colony }
 import ./promises { Promise, Word, Words }
 
 // The colonies speak in the order of their seats, and hide nothing.
 fn spoken(promises: [Promise; colony_count]) -> Words {
-  arrays.filled_by(turn => Word { promise: promises[turn], turn, hidden_from: [false; 5] })
+  per_colony(turn => Word { promise: promises[turn], turn, hidden_from: [false; 5] })
 }
 
-fn as_promised(words: Words) -> Plans { arrays.filled_by(colony => words[colony].promise.plan()) }
+fn as_promised(words: Words) -> Plans { per_colony(colony => words[colony].promise.plan()) }
 
 fn opinions_of(trust: Trust, subject: Colony) -> List<Int> {
   colonies.map(observer => Int(trust.levels[observer][subject]))
@@ -72,9 +71,7 @@ test "a circle shuns anyone whom one of its members distrusts" {
 test "circles don't overlap, hold only friends, and leave no two friends out" (
   likes: [[Bool; colony_count]; colony_count],
 ) {
-  trust = Trust {
-    levels: arrays.filled_by(a => arrays.filled_by(b => if likes[a][b] { 3 } else { 2 })),
-  }
+  trust = Trust { levels: per_colony(a => per_colony(b => if likes[a][b] { 3 } else { 2 })) }
 
   for a in colonies {
     expect trust.circles().count(circle => circle.has(a)) <= 1
