@@ -4,6 +4,7 @@ import random
 import ./afternoon { Afternoon }
 import ./basics { Colony, Day, Lots, Plan, Plans, colonies, colony_count, day_count, per_colony }
 import ./ledger { Ledger }
+import ./losses
 import ./promises { Promise, Word, Words }
 import ./rivals { Call, Temperament, View }
 import ./trust { Trust }
@@ -55,12 +56,17 @@ fn Game.weather(self) -> Weather {
 }
 
 fn Game.shuffled_colonies(self, draw: Draw) -> [Colony; colony_count] {
+  claim every colony in 0..colony_count { result.has(colony) }
+
   var order = copy colonies, rng = @dice(draw, @ledger.today())
   rng.shuffle(edit order)
   order
 }
 
 fn Game.lots(self) -> Lots {
+  // No two colonies draw the same lot, so a tie is never left to their seats.
+  claim losses.are_distinct(result)
+
   order = @shuffled_colonies(:lots)
   per_colony(colony => order[colony])
 }

@@ -74,6 +74,43 @@ test "the lots and the order of speaking favor no colony" {
   expect counts.all(row => row.all(count => 900 < count < 1100))
 }
 
+// Five equal flights, of which the birds eat one ant. Returns the colony that loses it.
+fn loser_of_tie(game: Game) -> Colony {
+  lost = losses.share([10; colony_count], 1, game.lots())
+  colonies.first_where(colony => lost[colony] == 1) else panic("one ant was eaten")
+}
+
+fn is_about(count: Int, expected: Int) -> Bool { (count - expected).abs() < expected / 5 }
+
+test "on every day, each colony is as likely to lose a tie or speak first, whoever did the day before" {
+  set_time_limit(120s)
+  weeks = 1000
+  var losers = [[0; colony_count]; day_count], openers = copy losers
+  var same_loser = 0, same_opener = 0, opener_loses = 0
+  for seed in 0..weeks {
+    var game = Game.new(u64(seed)), last_loser: Colony? = none, last_opener: Colony? = none
+    for day in 0..day_count {
+      loser = loser_of_tie(game)
+      words = game.play_day(:stay_home, [0; hour_count]).words
+      opener = colonies.min_by(colony => words[colony].turn) else panic("there are five colonies")
+      losers[day][loser] += 1
+      openers[day][opener] += 1
+      if last_loser == loser { same_loser += 1 }
+      if last_opener == opener { same_opener += 1 }
+      if opener == loser { opener_loses += 1 }
+      last_loser = loser
+      last_opener = opener
+    }
+  }
+
+  one_in_five = weeks / colony_count
+  expect losers.all(day => day.all(count => is_about(count, one_in_five)))
+  expect openers.all(day => day.all(count => is_about(count, one_in_five)))
+  expect is_about(same_loser, (day_count - 1) * one_in_five)
+  expect is_about(same_opener, (day_count - 1) * one_in_five)
+  expect is_about(opener_loses, day_count * one_in_five)
+}
+
 test "a colony that joins a whispered hour keeps the secret" {
   var meeting: Meeting = [none; colony_count]
   meeting[1] = Word {

@@ -26,6 +26,12 @@ pub spec fn is_rounded_fairly(flying: Counts, eaten: Int, lost: Counts, lots: Lo
   }
 }
 
+pub spec fn are_distinct(lots: Lots) -> Bool {
+  every a in 0..colony_count {
+    every b in 0..colony_count { a == b or lots[a] != lots[b] }
+  }
+}
+
 // Takes each ant from the colony that's furthest below its exact share. That gives the same answer
 // as the largest remainder method.
 pub fn share(flying: Counts, eaten: Swarm, lots: Lots) -> Counts {
@@ -54,6 +60,71 @@ pub fn share(flying: Counts, eaten: Swarm, lots: Lots) -> Counts {
 
   proof shortfalls_add_up(flying, eaten, lost)
   lost
+}
+
+// Rounding favors no seat. If two colonies trade their numbers and their lots, they trade their
+// losses too, and nobody else's change.
+pub proof fn seats_do_not_matter(flying: Counts, eaten: Swarm, lots: Lots, a: Colony, b: Colony) {
+  require eaten <= flying.sum(), are_distinct(lots)
+  claim share(traded(flying, a, b), eaten, traded(lots, a, b))
+    == traded(share(flying, eaten, lots), a, b)
+
+  lost = share(flying, eaten, lots)
+  their_flying = traded(flying, a, b)
+  their_lots = traded(lots, a, b)
+  prove their_flying.sum() == flying.sum()
+  prove every at in 0..colony_count {
+    shortfall(their_flying, eaten, traded(lost, a, b), at)
+      == shortfall(flying, eaten, lost, if at == a { b } else if at == b { a } else { at })
+  }
+
+  only_one_rounding_is_fair(
+    their_flying,
+    eaten,
+    their_lots,
+    share(their_flying, eaten, their_lots),
+    traded(lost, a, b),
+  )
+}
+
+proof fn only_one_rounding_is_fair(
+  flying: Counts,
+  eaten: Swarm,
+  lots: Lots,
+  one: Counts,
+  other: Counts,
+) {
+  require are_distinct(lots), flying.sum() >= eaten, one.sum() == eaten, other.sum() == eaten
+  require is_rounded_fairly(flying, eaten, one, lots), is_rounded_fairly(flying, eaten, other, lots)
+  claim one == other
+
+  prove every at in 0..colony_count {
+    if one[at] > other[at] {
+      shortfall(flying, eaten, other, at) >= shortfall(flying, eaten, one, at) + flying.sum()
+    }
+  }
+
+  prove every at in 0..colony_count {
+    if other[at] > one[at] {
+      shortfall(flying, eaten, one, at) >= shortfall(flying, eaten, other, at) + flying.sum()
+    }
+  }
+}
+
+fn traded<T: Plain>(values: [T; colony_count], a: Colony, b: Colony) -> [T; colony_count] {
+  per_colony(at => values[if at == a { b } else if at == b { a } else { at }])
+}
+
+// Sending fewer ants than another colony never costs more ants than it loses.
+pub proof fn fewer_fliers_lose_no_more(
+  flying: Counts,
+  eaten: Swarm,
+  lots: Lots,
+  a: Colony,
+  b: Colony,
+) {
+  require eaten <= flying.sum(), flying[a] < flying[b]
+  claim share(flying, eaten, lots)[a] <= share(flying, eaten, lots)[b]
 }
 
 fn next_to_lose(owed: [Int; colony_count], lots: Lots) -> Colony {
