@@ -30,6 +30,24 @@ pub spec fn met_stranger(survived: Grid, hour: Hour, colony: Colony) -> Bool {
   }
 }
 
+// The other colonies' survivors at this hour. There are none before 1pm or after 6pm.
+spec fn strangers_at(survived: Grid, hour: Int, colony: Colony) -> Int {
+  if hour < 0 or hour >= hour_count { return 0 }
+  range_list(0, colony_count).sum(other => if other == colony { 0 } else { survived[hour][other] })
+}
+
+// The nests that the game's help promises for one colony's survivors of one hour.
+pub spec fn nests_due(survived: Grid, hour: Hour, colony: Colony, air: Air) -> Int {
+  beside = strangers_at(survived, hour, colony)
+  nearby = strangers_at(survived, hour - 1, colony) + strangers_at(survived, hour + 1, colony)
+  mated = min(Int(survived[hour][colony]), (3 * beside + nearby) / 3)
+  match air {
+    :sultry => mated * 40 / 100
+    :mild => mated * 30 / 100
+    :gusty => mated * 20 / 100
+  }
+}
+
 pub fn fly(plans: Plans, weather: Weather, lots: Lots) -> Afternoon {
   // Hour by hour, the birds eat until they're full, and no more.
   claim every end in 0..=hour_count {
@@ -62,6 +80,13 @@ pub fn fly(plans: Plans, weather: Weather, lots: Lots) -> Afternoon {
     }
   }
 
+  // Those who do meet one found all the nests that they're due.
+  claim every hour in 0..hour_count {
+    every colony in 0..colony_count {
+      result.nests[hour][colony] == nests_due(result.survived, hour, colony, weather.air)
+    }
+  }
+
   var flying: Grid = [[0; colony_count]; hour_count]
   var eaten = flying, survived = flying, nests = flying
   var hunger: Swarm = weather.appetite
@@ -90,6 +115,7 @@ pub fn fly(plans: Plans, weather: Weather, lots: Lots) -> Afternoon {
 fn nests_founded(survived: Grid, hour: Hour, colony: Colony, air: Air) -> Ants {
   claim result <= survived[hour][colony]
   claim result == 0 or met_stranger(survived, hour, colony)
+  claim result == nests_due(survived, hour, colony, air)
 
   earlier = if hour > 0 { strangers(survived[hour - 1], colony) } else { 0 }
   later = if hour + 1 < hour_count { strangers(survived[hour + 1], colony) } else { 0 }

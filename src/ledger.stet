@@ -27,7 +27,11 @@ pub type Ledger {
 // The waiting ants of one colony that are still too young to fly.
 fn unhatched(day: Day) -> Ants { daily_hatch * (day_count - 1 - day) }
 
-pub fn Ledger.new() -> Ledger { Ledger { broods: [Brood {}; colony_count], days_done: 0 } }
+pub fn Ledger.new() -> Ledger {
+  claim result.days_done == 0 and every brood in result.broods { brood.waiting == 300 }
+
+  Ledger { broods: [Brood {}; colony_count], days_done: 0 }
+}
 
 pub fn Ledger.is_over(self) -> Bool { @days_done == day_count }
 
@@ -40,6 +44,9 @@ pub fn Ledger.today(self) -> Day {
 // The most ants that a colony can release today.
 pub fn Ledger.ready(self, colony: Colony) -> Ants {
   require not @is_over()
+
+  // 60 have wings on Monday and 40 more each morning, and none that has flown is ready again.
+  claim result == 60 + 40 * @days_done - @broods[colony].eaten - @broods[colony].survived
 
   @broods[colony].waiting - unhatched(@today())
 }
@@ -84,6 +91,7 @@ fn Brood.after(self, flight: Afternoon, colony: Colony) -> Brood {
 
 // The colonies with the most nests. There are several if they're tied.
 pub fn Ledger.winners(self) -> List<Colony> {
+  claim not result.is_empty()
   claim every colony in 0..colony_count {
     result.has(colony) == every brood in @broods { brood.nests <= @broods[colony].nests }
   }

@@ -30,7 +30,12 @@ pub data Forecast { air: Air, sky: Sky, appetite: UsualAppetite }
 // What nobody knows until the releases are chosen.
 pub data Weather { air: Air, rain_from: Hour?, appetite: Swarm }
 
-pub fn Weather.is_raining(self, hour: Hour) -> Bool { @rain_from is some(start) and hour >= start }
+pub fn Weather.is_raining(self, hour: Hour) -> Bool {
+  // It's raining just if the rain set in at this hour or an earlier one.
+  claim result == any start in 0..=hour { @rain_from == start }
+
+  @rain_from is some(start) and hour >= start
+}
 
 // The chance that ants who are released at this hour get to fly.
 pub fn Sky.dry_chance(self, hour: Hour) -> F64 { (1.0 - F64(@rain_percent) / 100.0).powi(hour + 1) }
