@@ -16,6 +16,13 @@ pub type Heard = stay_home | fly(ants: Promised, hour: Hour) | whisper(ants: Pro
 pub fn Word.heard_by(self, listener: Colony) -> Heard {
   claim if @hidden_from[listener] { result is not :fly(_, _) }
 
+  // What is heard is what was said, and only a hidden hour is left out.
+  claim match result {
+    :stay_home => @promise is :stay_home
+    :fly(ants, hour) => @promise == :fly(ants, hour)
+    :whisper(ants) => @hidden_from[listener] and @promise is :fly(promised, _) and promised == ants
+  }
+
   match @promise {
     :stay_home => :stay_home
     :fly(ants, _) if @hidden_from[listener] => :whisper(ants)
@@ -24,6 +31,8 @@ pub fn Word.heard_by(self, listener: Colony) -> Heard {
 }
 
 pub fn Promise.hour(self) -> Hour? {
+  claim every hour in 0..hour_count { (result == hour) == (self is :fly(_, at) and at == hour) }
+
   match self {
     :stay_home => none
     :fly(_, hour) => hour
@@ -32,6 +41,10 @@ pub fn Promise.hour(self) -> Hour? {
 
 // The releases that do exactly what was promised.
 pub fn Promise.plan(self) -> Plan {
+  claim every hour in 0..hour_count {
+    result[hour] == if self is :fly(ants, at) and at == hour { ants } else { 0 }
+  }
+
   var plan: Plan = [0; hour_count]
   if self is :fly(ants, hour) { plan[hour] = ants }
   plan
@@ -56,8 +69,22 @@ fn was_answered(words: Words, colony: Colony) -> Bool {
   colonies.any(other => other != colony and words[other].promise.hour() == hour)
 }
 
+// The rule under WORD in the game's help.
+spec fn is_true_to_word(words: Words, colony: Colony, plan: Plan) -> Bool {
+  stayed_home = every ants in plan { ants == 0 }
+  :fly(promised, hour) = words[colony].promise else return stayed_home
+  if stayed_home {
+    return every other in 0..colony_count {
+      if words[other].promise is :fly(_, theirs) and theirs == hour { other == colony }
+    }
+  }
+
+  100 * plan[hour] >= 75 * promised and 100 * plan[hour] >= 75 * plan.sum()
+}
+
 // Nobody has to feed the birds alone, so a call that no one answered may be called off.
 pub fn kept_word(words: Words, colony: Colony, plan: Plan) -> Bool {
+  claim result == is_true_to_word(words, colony, plan)
   claim if plan == words[colony].promise.plan() { result }
 
   // Leaving a partner to fly without you is never keeping your word.

@@ -1,5 +1,5 @@
 // What each colony thinks of the others, and the circles that grow out of it.
-import ./basics { Colony, Plan, Plans, colonies, colony_count, hours, per_colony }
+import ./basics { Colony, Plan, Plans, colonies, colony_count, hour_count, hours, per_colony }
 import ./promises { Words, kept_word }
 
 pub const highest_level = 5
@@ -65,6 +65,40 @@ fn level_after(level: Level, seen: Conduct) -> Level {
   (level + change).clamp(-highest_level, highest_level)
 }
 
+// Whether the follower heard the leader's hour before its own turn, and then named the next one.
+spec fn named_next_hour(words: Words, leader: Colony, follower: Colony) -> Bool {
+  :fly(_, first) = words[leader].promise else return false
+  :fly(_, second) = words[follower].promise else return false
+  second - first == 1
+    and words[follower].turn > words[leader].turn
+    and not words[leader].hidden_from[follower]
+}
+
+// The rule under TRUST in the game's help, before the limits of -5 and 5.
+spec fn change_due(
+  was: Level,
+  words: Words,
+  plans: Plans,
+  observer: Colony,
+  subject: Colony,
+) -> Int {
+  ours = plans[observer]
+  theirs = plans[subject]
+  promise = words[subject].promise
+  if not kept_word(words, subject, theirs) {
+    stood_us_up = promise is :fly(_, hour) and ours[hour] > 0
+    flew_behind = any hour in 1..hour_count { theirs[hour] > 0 and ours[hour - 1] > 0 }
+    return if stood_us_up or flew_behind { -5 } else { -2 }
+  }
+
+  if named_next_hour(words, observer, subject) { return -4 }
+  if promise is :fly(_, hour) and theirs[hour] >= 20 {
+    return if ours[hour] > 0 { 2 } else { 1 }
+  }
+
+  if was < 0 { 1 } else { 0 }
+}
+
 // What everyone thinks once the day's releases have been revealed.
 pub fn Trust.after(self, words: Words, plans: Plans) -> Trust {
   claim every observer in 0..colony_count {
@@ -73,11 +107,24 @@ pub fn Trust.after(self, words: Words, plans: Plans) -> Trust {
       now = result.levels[observer][subject]
       if observer != subject {
         if kept_word(words, subject, plans[subject]) {
-          now >= was or is_hanging_back(words, observer, subject)
+          now >= was or named_next_hour(words, observer, subject)
         } else {
           now < was or now == -highest_level
         }
       }
+    }
+  }
+
+  claim every observer in 0..colony_count {
+    every subject in 0..colony_count {
+      was = @levels[observer][subject]
+      change = if observer == subject {
+        0
+      } else {
+        change_due(was, words, plans, observer, subject)
+      }
+
+      result.levels[observer][subject] == max(-5, min(was + change, 5))
     }
   }
 

@@ -83,6 +83,26 @@ test "circles don't overlap, hold only friends, and leave no two friends out" (
   }
 }
 
+test "the largest group of friends forms its circle first, however warm a smaller one is" {
+  var trust = Trust.new()
+  for a in 0..3 {
+    for b in 0..3 {
+      if a != b { trust.levels[a][b] = 3 }
+    }
+  }
+
+  trust.levels[2][4] = 5
+  trust.levels[4][2] = 5
+  expect trust.circles() == [[0, 1, 2]]
+
+  for friend in [0, 1] {
+    trust.levels[friend][4] = 3
+    trust.levels[4][friend] = 3
+  }
+
+  expect trust.circles() == [[0, 1, 2, 4]]
+}
+
 test "a call that nobody answered can be called off, but not moved" {
   words = spoken([:fly(50, 4), :fly(50, 1), :fly(50, 1), :stay_home, :stay_home])
   var plans: Plans = [[0; 6]; colony_count]
