@@ -71,6 +71,13 @@ fn Game.lots(self) -> Lots {
   per_colony(colony => order[colony])
 }
 
+// The seed and the day settle the weather and the lots, however the week has gone.
+pub proof fn luck_ignores_the_score(one: Game, other: Game) {
+  require one.seed == other.seed, one.ledger.days_done == other.ledger.days_done
+  require not one.ledger.is_over()
+  claim one.weather() == other.weather() and one.lots() == other.lots()
+}
+
 // What has been said so far this morning.
 pub type Meeting = [Word?; colony_count]
 
@@ -102,10 +109,12 @@ spec fn Game.can_be_honored(self, meeting: Meeting) -> Bool {
 // The colonies speak in turn. Without the player's promise, it stops at the player's turn.
 pub fn Game.meeting(self, players_promise: Promise?) -> Meeting {
   claim @can_be_honored(result)
+  claim if result[player] is some(word) { players_promise == word.promise }
 
   var meeting: Meeting = [none; colony_count]
   for turn, speaker in @shuffled_colonies(:speaking_order) {
     invariant @can_be_honored(meeting)
+    invariant if meeting[player] is some(word) { players_promise == word.promise }
 
     promise = if speaker == player {
       players_promise else return meeting
@@ -136,6 +145,8 @@ fn Game.kept_in_dark(
 }
 
 pub fn Game.words(self, players_promise: Promise) -> Words {
+  claim result[player].promise == players_promise
+  claim every colony in 0..colony_count { @meeting(players_promise)[colony] == result[colony] }
   claim every rival in 1..colony_count {
     result[rival].promise.plan().sum() <= @ledger.ready(rival)
   }
@@ -156,7 +167,7 @@ fn Game.rival_plan(self, rival: Colony, words: Words) -> Plan {
 // Takes the player's promise and releases, and only then reveals the others'.
 pub fn Game.play_day(edit self, promise: Promise, plan: Plan) -> Report {
   require not @ledger.is_over(), plan.sum() <= @ledger.ready(player)
-  claim result.plans[player] == plan
+  claim result.plans[player] == plan and result.words[player].promise == promise
   claim result.words == (old self).words(promise)
   claim every rival in 1..colony_count {
     result.plans[rival] == (old self).rival_plan(rival, result.words)
@@ -164,6 +175,13 @@ pub fn Game.play_day(edit self, promise: Promise, plan: Plan) -> Report {
 
   // The afternoon that's reported is the one that those releases make.
   claim result.afternoon == afternoon.fly(result.plans, result.weather, (old self).lots())
+
+  // The weather and the birds were settled before the player chose.
+  claim result.weather == (old self).weather() and @seed == old @seed
+
+  // The accounts and the opinions change by the day that's reported.
+  claim @ledger.is_day_after(old @ledger, result.afternoon)
+  claim @trust == (old @trust).after(result.words, result.plans)
 
   words = @words(promise)
   var plans: Plans = [plan; colony_count]

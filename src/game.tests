@@ -59,6 +59,36 @@ test "what was said before the player's turn stays said" (seed: u64, promise: Pr
   }
 }
 
+test "the weather that comes is one that the morning's forecast allowed" (seed: u64) {
+  var game = Game.new(seed)
+  while not game.ledger.is_over() {
+    forecast = game.forecast()
+    ahead = game.days_ahead()
+    came = game.play_day(:stay_home, [0; hour_count]).weather
+    expect (came.appetite - forecast.appetite).abs() <= 20
+    expect (Int(came.air) - Int(forecast.air)).abs() <= 1
+    if ahead.first() is some(tomorrow) {
+      expect game.forecast().sky == tomorrow.sky
+      expect (Int(game.forecast().air) - Int(tomorrow.air)).abs() <= 1
+      expect game.days_ahead() == ahead[1..]
+    }
+  }
+}
+
+test "no two draws of a week share their dice" (seed: u64) {
+  var firsts = Set<u64>()
+  for draw in Draw.all {
+    for day in 0..day_count {
+      for colony in colonies {
+        var rng = Game.new(seed).dice(draw, day, colony)
+        firsts.add(rng.next())
+      }
+    }
+  }
+
+  expect firsts.size == Draw.all.size * day_count * colony_count
+}
+
 test "each temperament is dealt once" (seed: u64) {
   game = Game.new(seed)
   expect colonies[1..].map(rival => Int(game.temperament(rival))).sorted() == [0, 1, 2, 3]

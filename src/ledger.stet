@@ -51,20 +51,24 @@ pub fn Ledger.ready(self, colony: Colony) -> Ants {
   @broods[colony].waiting - unhatched(@today())
 }
 
+// One more day is done, and each brood has changed by just what happened in that afternoon.
+pub spec fn Ledger.is_day_after(self, earlier: Ledger, flight: Afternoon) -> Bool {
+  @days_done == earlier.days_done + 1 and every colony in 0..colony_count {
+    was = earlier.broods[colony]
+    now = @broods[colony]
+    now.waiting == was.waiting - colony_total(flight.flying, colony)
+      and now.eaten == was.eaten + colony_total(flight.eaten, colony)
+      and now.survived == was.survived + colony_total(flight.survived, colony)
+      and now.nests == was.nests + colony_total(flight.nests, colony)
+  }
+}
+
 // Plays today's afternoon, enters it in the accounts and moves on to tomorrow.
 pub fn Ledger.fly(edit self, plans: Plans, weather: Weather, lots: Lots) -> Afternoon {
   require not @is_over()
   proved require every colony in 0..colony_count { plans[colony].sum() <= @ready(colony) }
   claim result == afternoon.fly(plans, weather, lots)
-  claim @days_done == old @days_done + 1
-  claim every colony in 0..colony_count {
-    was = (old @broods)[colony]
-    now = @broods[colony]
-    now.waiting == was.waiting - colony_total(result.flying, colony)
-      and now.eaten == was.eaten + colony_total(result.eaten, colony)
-      and now.survived == was.survived + colony_total(result.survived, colony)
-      and now.nests == was.nests + colony_total(result.nests, colony)
-  }
+  claim @is_day_after(old self, result)
 
   flight = afternoon.fly(plans, weather, lots)
   prove every colony in 0..colony_count {
