@@ -5,7 +5,7 @@ import ./afternoon { Afternoon }
 import ./basics { Colony, Day, Lots, Plan, Plans, colonies, colony_count, day_count, per_colony }
 import ./ledger { Ledger }
 import ./losses
-import ./promises { Promise, Word, Words }
+import ./promises { Heard, Promise, Word, Words }
 import ./rivals { Call, Temperament, View }
 import ./trust { Trust }
 import ./weather { Forecast, Outlook, Weather }
@@ -83,18 +83,43 @@ pub type Meeting = [Word?; colony_count]
 
 // What this colony knows, at this point in the meeting.
 pub fn Game.view(self, me: Colony, meeting: Meeting) -> View {
-  others = @shuffled_colonies(:speaking_order).filter(speaker => speaker != me)
+  // It holds what this colony heard from the others, all of that, and nothing that it didn't hear.
+  claim every call in result.calls {
+    call.speaker != me and meeting[call.speaker] is some(word) and call.heard == word.heard_by(me)
+  }
+
+  claim every other in 0..colony_count {
+    if other != me and meeting[other] is not none {
+      result.calls.any(call => call.speaker == other)
+    }
+  }
+
+  // The rest is what the player's screen shows in the morning.
+  claim result.me == me and result.ready == @ledger.ready(me) and result.trust == @trust
+  claim result.forecast == @forecast() and result.days_ahead == @days_ahead()
+  claim never uses Game.weather
+
   View {
     me,
     ready: @ledger.ready(me),
     forecast: @forecast(),
     days_ahead: @days_ahead(),
     trust: @trust,
-    calls: others.filter_map(speaker => Call {
-      speaker,
-      heard: (try meeting[speaker]).heard_by(me),
-    }),
+    calls: @calls(me, overheard(meeting, me)),
   }
+}
+
+// Each colony's announcement, as this listener got it.
+type Overheard = [Heard?; colony_count]
+
+fn overheard(meeting: Meeting, listener: Colony) -> Overheard {
+  per_colony(speaker => meeting[speaker]?.heard_by(listener))
+}
+
+// The others' announcements, in the order in which they were made.
+fn Game.calls(self, me: Colony, heard: Overheard) -> List<Call> {
+  others = @shuffled_colonies(:speaking_order).filter(speaker => speaker != me)
+  others.filter_map(speaker => Call { speaker, heard: try heard[speaker] })
 }
 
 // No rival has promised more ants than it has ready.
@@ -106,27 +131,67 @@ spec fn Game.can_be_honored(self, meeting: Meeting) -> Bool {
   }
 }
 
+// The part of the meeting that came before this turn.
+spec fn said_before(meeting: Meeting, turn: Int) -> Meeting {
+  per_colony(at => if meeting[at] is some(word) and word.turn < turn { word } else { none })
+}
+
+// Each rival chose its promise from what had been said before its turn, whispers and all.
+spec fn Game.was_held_in_turn(self, meeting: Meeting) -> Bool {
+  every speaker in 0..colony_count {
+    if meeting[speaker] is some(word) {
+      so_far = said_before(meeting, word.turn)
+      (speaker == player or word.promise == @rival_promise(speaker, so_far))
+        and word.hidden_from == @kept_in_dark(speaker, word.promise, so_far)
+    }
+  }
+}
+
 // The colonies speak in turn. Without the player's promise, it stops at the player's turn.
 pub fn Game.meeting(self, players_promise: Promise?) -> Meeting {
   claim @can_be_honored(result)
+  claim @was_held_in_turn(result)
   claim if result[player] is some(word) { players_promise == word.promise }
 
   var meeting: Meeting = [none; colony_count]
-  for turn, speaker in @shuffled_colonies(:speaking_order) {
+  order = @shuffled_colonies(:speaking_order)
+  for turn, speaker in order {
     invariant @can_be_honored(meeting)
+    invariant @was_held_in_turn(meeting)
+    invariant every at in 0..colony_count {
+      if meeting[at] is some(word) { 0 <= word.turn < turn and order[word.turn] == at }
+    }
+
     invariant if meeting[player] is some(word) { players_promise == word.promise }
 
     promise = if speaker == player {
       players_promise else return meeting
     } else {
-      var rng = @dice(:promise, @ledger.today(), speaker)
-      @temperament(speaker).announce(@view(speaker, meeting), edit rng)
+      @rival_promise(speaker, meeting)
     }
 
+    spec so_far = meeting
     meeting[speaker] = Word { promise, turn, hidden_from: @kept_in_dark(speaker, promise, meeting) }
+
+    // The new word is in nobody's past. Saying so keeps the proof about turns quick.
+    prove so_far[speaker] is none
+    prove said_before(meeting, turn) == so_far
+    prove every at in 0..colony_count {
+      if so_far[at] is some(word) {
+        said_before(meeting, word.turn) == said_before(so_far, word.turn)
+      }
+    }
   }
 
   meeting
+}
+
+fn Game.rival_promise(self, rival: Colony, so_far: Meeting) -> Promise {
+  claim if result is :fly(ants, _) { ants <= @ledger.ready(rival) }
+  claim never uses Game.weather
+
+  var rng = @dice(:promise, @ledger.today(), rival)
+  @temperament(rival).announce(@view(rival, so_far), edit rng)
 }
 
 // Those whom the speaker shuns. If it joins an hour that was whispered to it, it keeps that secret
@@ -137,6 +202,17 @@ fn Game.kept_in_dark(
   promise: Promise,
   meeting: Meeting,
 ) -> [Bool; colony_count] {
+  claim every listener in 0..colony_count {
+    keeps_a_secret = any said in meeting {
+      said is some(word)
+        and word.heard_by(speaker) is :fly(_, hour)
+        and promise.hour() == hour
+        and word.hidden_from[listener]
+    }
+
+    result[listener] == (@trust.shunned_by(speaker)[listener] or keeps_a_secret)
+  }
+
   joined = meeting
     .filter_map(said => said)
     .filter(word => word.heard_by(speaker) is :fly(_, hour) and promise.hour() == hour)
@@ -155,13 +231,53 @@ pub fn Game.words(self, players_promise: Promise) -> Words {
   per_colony(colony => meeting[colony] else panic("everyone speaks once the player has"))
 }
 
+fn whole_meeting(words: Words) -> Meeting { per_colony(colony => words[colony]) }
+
 // A rival's releases follow from the morning alone. Nobody's releases are among the arguments.
 fn Game.rival_plan(self, rival: Colony, words: Words) -> Plan {
   claim result.sum() <= words[rival].promise.plan().sum()
+  claim never uses Game.weather
 
   var rng = @dice(:plan, @ledger.today(), rival)
-  view = @view(rival, per_colony(colony => words[colony]))
+  view = @view(rival, whole_meeting(words))
   @temperament(rival).release(view, words[rival].promise, edit rng)
+}
+
+// The listener heard the same in both meetings. They may differ in hours that were kept from it.
+spec fn sound_alike(one: Meeting, other: Meeting, listener: Colony) -> Bool {
+  every speaker in 0..colony_count {
+    one[speaker]?.heard_by(listener) == other[speaker]?.heard_by(listener)
+  }
+}
+
+// Moving an hour that was whispered away from a colony changes nothing that it knows or promises.
+pub proof fn whispers_do_not_sway_promises(game: Game, me: Colony, one: Meeting, other: Meeting) {
+  require not game.ledger.is_over(), sound_alike(one, other, me)
+  claim if game.view(me, one) returns first {
+    if game.view(me, other) returns second { first == second }
+  }
+
+  claim if me != player {
+    if game.rival_promise(me, one) returns first {
+      if game.rival_promise(me, other) returns second { first == second }
+    }
+  }
+
+  prove overheard(one, me) == overheard(other, me)
+}
+
+// Nor does it change what a rival releases.
+pub proof fn whispers_do_not_sway_releases(game: Game, rival: Colony, one: Words, other: Words) {
+  require not game.ledger.is_over(), rival != player, one[rival].promise == other[rival].promise
+  require every speaker in 0..colony_count {
+    one[speaker].heard_by(rival) == other[speaker].heard_by(rival)
+  }
+
+  claim if game.rival_plan(rival, one) returns first {
+    if game.rival_plan(rival, other) returns second { first == second }
+  }
+
+  prove overheard(whole_meeting(one), rival) == overheard(whole_meeting(other), rival)
 }
 
 // Takes the player's promise and releases, and only then reveals the others'.

@@ -141,6 +141,18 @@ test "on every day, each colony is as likely to lose a tie or speak first, whoev
   expect is_about(opener_loses, day_count * one_in_five)
 }
 
+test "a rival that's shunned hears how many will fly, but not when" {
+  var meeting: Meeting = [none; colony_count]
+  meeting[player] = Word {
+    promise: :fly(50, 2),
+    turn: 0,
+    hidden_from: [false, false, false, true, false],
+  }
+
+  expect Game.new(1).view(2, meeting).calls == [Call { speaker: player, heard: :fly(50, 2) }]
+  expect Game.new(1).view(3, meeting).calls == [Call { speaker: player, heard: :whisper(50) }]
+}
+
 test "a colony that joins a whispered hour keeps the secret" {
   var meeting: Meeting = [none; colony_count]
   meeting[1] = Word {
