@@ -19,6 +19,9 @@ data Options {
 
 Options is cli.Cli { seed as "--seed N" }
 
+// Only a played day reveals the rivals' releases, and play_week says when that may happen.
+claim never uses Game.play_day except [play_week]
+
 // The player quit, or the input ended.
 type Left {}
 
@@ -45,6 +48,16 @@ fn ask<T: Owned>(game: Game, question: Str, parse: fn(Str) -> T fails commands.M
 }
 
 fn hold_meeting(game: Game) -> Promise {
+  claim if succeeds {
+    last commands.parse_promise returned parsed and parsed == result
+  }
+
+  claim before commands.parse_promise(line, ready) {
+    last io.read_stdin_line returned some(typed)
+      and line == typed.utf8_lossy()
+      and ready == game.ledger.ready(player)
+  }
+
   earlier = game.view(player, game.meeting(none)).calls
   show(
     if earlier.is_empty() {
@@ -63,11 +76,37 @@ fn hold_meeting(game: Game) -> Promise {
 }
 
 fn ask_releases(game: Game, promise: Promise) -> Plan {
+  claim if succeeds {
+    last commands.parse_releases returned parsed and parsed == result
+  }
+
+  claim before commands.parse_releases(line, ready, to_keep) {
+    last io.read_stdin_line returned some(typed)
+      and line == typed.utf8_lossy()
+      and ready == game.ledger.ready(player)
+      and to_keep == promise
+  }
+
   question = `What do you secretly release? ("keep" your word, "20 at 3, rest at 4", "home")`
   ask(game, question, line => commands.parse_releases(line, game.ledger.ready(player), promise))
 }
 
 fn play_week(seed: u64) {
+  // Each day is played once, after the player has chosen, and with just what the player chose.
+  claim before Game.play_day(_, played_promise, played_plan) {
+    Game.play_day.calls.size + 1 == ask_releases.calls.size
+      and last hold_meeting returned promised
+      and promised == played_promise
+      and last ask_releases(_, to_keep) returned chosen
+      and chosen == played_plan
+      and to_keep == played_promise
+  }
+
+  // The evening shows the day that was just played.
+  claim before evening_screen.dusk(shown, _, _) {
+    last Game.play_day returned played and played == shown
+  }
+
   var game = Game.new(seed), past = List<Report>()
   while not game.ledger.is_over() {
     show(morning_screen.dawn(game, past))

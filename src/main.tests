@@ -37,6 +37,16 @@ test "nothing is revealed until the player has chosen" with scenarios {
   })
 }
 
+test "the releases that are typed are the ones that fly, whatever was promised" with scenarios {
+  promise = each("40 at 2", "home")
+  with_tool(() => {
+    shown = run_command("--seed 4", input: "{promise}\n10 at 1, 5 at 3, rest at 4\n").stdout
+    evening = shown.cut_text("Promised").1 else panic("Monday was played")
+    row = evening.lines()[1].words().list().join(" ")
+    expect row.starts_with("You {promise}") and row.contains(" 10 . 5 45 . . ")
+  })
+}
+
 test "mistakes and asides cost no turn" with scenarios {
   with_tool(() => {
     clumsy = run_command("--seed 5", input: concat([
