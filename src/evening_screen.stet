@@ -120,6 +120,12 @@ table character(temperament: Temperament) -> Str {
 }
 
 pub fn finale(game: Game, past: [Report]) -> Text {
+  // The verdict is given for the true winners, and with their score.
+  claim before verdict(named, score) {
+    named == game.ledger.winners()
+      and every winner in named { game.ledger.broods[winner].nests == score }
+  }
+
   final = standings(game, past, "Temperament", rival => character(game.temperament(rival)))
   winners = game.ledger.winners()
   "{heading("The week is over")}\n\n{final}\n\n{verdict(winners, game.ledger.broods[winners[0]].nests)}"
