@@ -5,7 +5,7 @@ import server/scenarios { run_command }
 import ./basics { Colony, Hour, Plan, colonies, colony_count, day_count, hour_count, hours }
 import ./game { Game, Report, player }
 import ./main
-import ./promises { Promise, Promised }
+import ./promises { Promise, Promised, Words }
 import ./rivals { Temperament }
 
 const names: [Str; colony_count] = ["You", "Wood", "Meadow", "Fire", "Honeypot"]
@@ -172,6 +172,156 @@ test "the evening's table shows what each colony promised and released, and what
 
       expect rows_under("Promised 1pm 2pm 3pm 4pm 5pm 6pm Eaten Survived Nests", day.screen)
         == expected
+    }
+  )
+}
+
+// The lines from the one that starts with `first`, up to the one that starts with `end`.
+fn lines_between(screen: Str, first: Str, end: Str) -> List<Text> {
+  lines = plain_lines(screen)
+  from = lines.find_where(line => line.starts_with(first)) else panic("no {first} in:\n{screen}")
+  to = lines.find_where(line => line.starts_with(end)) else panic("no {end} in:\n{screen}")
+  copy lines[from..to]
+}
+
+// The hour that this colony promised, unless it was kept from the player.
+fn hour_heard(words: Words, speaker: Colony) -> Hour? {
+  if words[speaker].hidden_from[player] { none } else { words[speaker].promise.hour() }
+}
+
+fn speech(words: Words, speaker: Colony) -> Text {
+  :fly(ants, _) = words[speaker].promise else return "{names[speaker]}: \"We stay home today.\""
+  if hour_heard(words, speaker) is some(hour) {
+    "{names[speaker]}: \"{ants} of ours fly at {hour + 1}pm.\""
+  } else {
+    "{names[speaker]}: \"{ants} of ours fly.\" The hour is whispered, and not to you."
+  }
+}
+
+fn listed(group: [Colony]) -> Text {
+  [.., last] = group else return "nobody"
+  others = group[..group.size - 1].map(colony => names[colony]).join(", ")
+  if group.size == 1 { names[last] } else { "{others} and {names[last]}" }
+}
+
+// Every line of the meeting. It's made without any release, or any hour that was kept from the
+// player.
+fn meeting_lines(words: Words, ready: Int) -> List<Text> {
+  mine = words[player]
+  var lines: List<Text> = [
+    if mine.turn == 0 { "The colonies meet, and you speak first." } else { "The colonies meet." },
+  ]
+  var example: Hour = 1
+  for speaker in colonies.sorted_by(colony => words[colony].turn) {
+    if speaker == player {
+      lines.push(
+        "You have {ready} ants ready. What do you promise? (\"{ready} at {example + 1}\" or \"home\")"
+      )
+    }
+
+    lines.push(speech(words, speaker))
+    example = hour_heard(words, speaker) else example
+    if speaker == player and mine.promise is :fly(_, _) and mine.hidden_from.has(true) {
+      lines.push("You keep the hour from {listed(colonies.filter(at => mine.hidden_from[at]))}.")
+    }
+  }
+
+  hour = mine.promise.hour() else return lines
+  fliers = colonies[1..].filter(rival => words[rival].promise is :fly(_, _))
+  if fliers.all(rival => hour_heard(words, rival) is some(theirs) and theirs != hour) {
+    lines.push("Nobody else promised {hour + 1}pm, so you may stay home without blame.")
+  }
+
+  lines
+}
+
+test "the meeting shows each announcement in its turn, and nothing that's still a secret"
+    with scenarios {
+  set_time_limit(120s)
+  var whispers = 0
+  for_each_week(
+    week => for at, day in week.days {
+      so_far = tally(week.days[..at], player)
+      ready = 60 + 40 * at - so_far.eaten - so_far.survived
+      expect lines_between(day.screen, "The colonies meet", "What do you secretly release?")
+        == meeting_lines(day.report.words, ready)
+      whispers += day.screen.count("The hour is whispered")
+    }
+  )
+
+  expect whispers >= 100
+}
+
+test "the morning gives the forecast, and the evening the weather that came" with scenarios {
+  set_time_limit(120s)
+  for_each_week(
+    week => for day in week.days {
+      forecast = day.morning.forecast()
+      rain = match forecast.sky {
+        :clear => "3% 6% 9% 11% 14% 17%"
+        :cloudy => "8% 15% 22% 28% 34% 39%"
+        :stormy => "16% 29% 41% 50% 58% 65%"
+      }
+
+      lines = lines_between(day.screen, "Forecast:", "The colonies meet")
+      expect lines[..4] == [
+        "Forecast: {forecast.sky} sky, {forecast.air} air ({forecast.air.nest_percent} nests for 100 ants who mate).",
+        "The birds will want {forecast.appetite - 20} to {forecast.appetite + 20} ants.",
+        "Hour 1pm 2pm 3pm 4pm 5pm 6pm",
+        "Chance of rain {rain}",
+      ]
+
+      ahead = day.morning.days_ahead()
+      if ahead.is_empty() {
+        expect lines.size == 4
+      } else {
+        expect lines[4..] == [
+          "Outlook {["Tue", "Wed", "Thu", "Fri", "Sat", "Sun"].last_items(ahead.size).join(" ")}",
+          "Air {ahead.map(later => later.air.name).join(" ")}",
+          "Sky {ahead.map(later => later.sky.name).join(" ")}",
+        ]
+      }
+
+      came = day.report.weather
+      expect day.screen.contains("Nobody flies.")
+        or day.screen.contains("turns out {came.air}, and the birds want {came.appetite} ants.")
+    }
+  )
+}
+
+test "a colony is said to have broken its word just when it did" with scenarios {
+  set_time_limit(120s)
+  var liars = Set<Colony>()
+  for_each_week(
+    week => for day in week.days {
+      for colony in colonies {
+        did_break = mark(day.report, colony) == "X"
+        expect day.screen.contains("{names[colony]} broke ") == did_break
+        if did_break { liars.add(colony) }
+      }
+    }
+  )
+
+  expect liars.size == colony_count
+}
+
+test "the player is told whose trust was lost that day, and who forgave" with scenarios {
+  set_time_limit(120s)
+  for_each_week(
+    week => for at, day in week.days {
+      evening = if at + 1 < day_count { week.days[at + 1].morning.trust } else { week.end.trust }
+      was_wary = colonies.filter(rival => day.morning.trust.levels[rival][player] < 0)
+      is_wary = colonies.filter(rival => evening.levels[rival][player] < 0)
+      for (news, rivals) in [
+        ("You have lost the trust of", is_wary.filter(rival => not was_wary.has(rival))),
+        ("You are forgiven by", was_wary.filter(rival => not is_wary.has(rival))),
+      ] {
+        if rivals.is_empty() {
+          expect not day.screen.contains(news)
+        } else {
+          expect day.screen.contains("{news} {listed(rivals)}.")
+        }
+      }
     }
   )
 }
