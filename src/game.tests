@@ -94,6 +94,31 @@ test "each temperament is dealt once" (seed: u64) {
   expect colonies[1..].map(rival => Int(game.temperament(rival))).sorted() == [0, 1, 2, 3]
 }
 
+test "no rival's temperament can be told from its seat" {
+  var counts = [[0; 4]; 4]
+  for seed in 0..2000 {
+    for rival in colonies[1..] {
+      counts[rival - 1][Int(Game.new(u64(seed)).temperament(rival))] += 1
+    }
+  }
+
+  expect counts.all(row => row.all(count => is_about(count, 500)))
+}
+
+test "in play, the rain comes and the air turns as often as the forecast and the help say" {
+  days = 4000
+  var dry = 0, dry_forecast = 0.0, air_turned = 0
+  for seed in 0..days {
+    game = Game.new(u64(seed))
+    dry_forecast += game.forecast().sky.dry_chance(hour_count - 1)
+    if game.weather().rain_from is none { dry += 1 }
+    if game.weather().air != game.forecast().air { air_turned += 1 }
+  }
+
+  expect (F64(dry) - dry_forecast).abs() < 0.03 * F64(days)
+  expect is_about(air_turned, days / 4)
+}
+
 test "the lots and the order of speaking favor no colony" {
   draw = each(Draw.lots, Draw.speaking_order)
   var counts = [[0; colony_count]; colony_count]

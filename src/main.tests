@@ -62,6 +62,33 @@ test "mistakes and asides cost no turn" with scenarios {
   })
 }
 
+test "each mistake says what was wrong" with scenarios {
+  with_tool(() => {
+    shown = run_command("--seed 5", input: "5 at 7\n5 at 1, 5 at 2\nhome\n61 at 1\n").stdout
+    expect shown.contains("The hours are 1pm to 6pm.")
+    expect shown.contains("A promise names just one hour.")
+    expect shown.contains("You have only 60 ants ready today.") and not shown.contains("== Tuesday")
+  })
+}
+
+test "the trust table is today's, at either question" with scenarios {
+  var game = Game.new(5)
+  _ = game.play_day(:stay_home, [10, 0, 0, 0, 0, 0])
+  expect game.trust.levels[1][player] < 0
+  with_tool(() => {
+    shown = run_command("--seed 5", input: "home\n10 at 1\ntrust\nhome\ntrust\n").stdout
+    expect shown.count(morning_screen.trust_table(game.trust)) == 2
+  })
+}
+
+test "without a seed, the weeks differ" with scenarios {
+  with_tool(() => {
+    var mondays = Set<Text>()
+    for _ in 0..5 { mondays.add(run_command("", input: "").stdout) }
+    expect mondays.size > 1
+  })
+}
+
 test "quitting, or the end of the input, leaves without a winner" with scenarios {
   input = each("", "quit\nhome\n", "home\n", "home\nQUIT\nhome\n")
   with_tool(() => {

@@ -201,7 +201,11 @@ fn speech(words: Words, speaker: Colony) -> Text {
 fn listed(group: [Colony]) -> Text {
   [.., last] = group else return "nobody"
   others = group[..group.size - 1].map(colony => names[colony]).join(", ")
-  if group.size == 1 { names[last] } else { "{others} and {names[last]}" }
+  if group.size == 1 {
+    names[last]
+  } else {
+    "{others} and {if last == player { "you" } else { names[last] }}"
+  }
 }
 
 // Every line of the meeting. It's made without any release, or any hour that was kept from the
@@ -324,4 +328,23 @@ test "the player is told whose trust was lost that day, and who forgave" with sc
       }
     }
   )
+}
+
+test "each morning after Monday lists the circles that have formed" with scenarios {
+  set_time_limit(120s)
+  var seen = 0
+  for_each_week(
+    week => for day in week.days[1..] {
+      circles = day.morning.trust.circles()
+      expect day.screen.contains("There are no circles.") == circles.is_empty()
+      expect plain_lines(day.screen).filter(line => line.starts_with("Circle:"))
+        == circles.map(circle => {
+          "Circle: {listed(circle.sorted_by(colony => colony == player))}."
+        })
+
+      seen += circles.size
+    }
+  )
+
+  expect seen >= 100
 }
