@@ -87,6 +87,8 @@ pub proof fn seats_do_not_matter(flying: Counts, eaten: Swarm, lots: Lots, a: Co
   )
 }
 
+// If two roundings differed, each would have passed over a colony that the other one picked. Those
+// two colonies would have to be tied, and on their lots as well.
 proof fn only_one_rounding_is_fair(
   flying: Counts,
   eaten: Swarm,
