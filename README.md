@@ -22,29 +22,51 @@ At either one, `help` prints the rules, `trust` shows who trusts whom, and `quit
 
 ## What's proved
 
-- Each colony's waiting, eaten and surviving ants always add up to 300, and change by just what
-  happened that afternoon. No colony releases more ants than it has ready.
-- Hour by hour, the birds eat until they're full, and never more than their appetite.
-- Each loss is less than one ant from the colony's exact share. The largest fractions are rounded
-  up, and lots break ties.
-- Survivors found nests only if another colony had survivors in the air within an hour of theirs,
-  and never more than one each.
-- The rivals' releases depend on nobody else's releases that day, including yours.
-- Doing just what you promised always counts as keeping your word, and standing up a colony that
-  promised the same hour never does. Breaking your word never earns trust.
-- The winners are exactly the colonies with the most nests.
+- **Ants.** Each colony's waiting, eaten and surviving ants always add up to 300, and change by just
+  what happened that afternoon. No colony releases more ants than it has ready, which is 60 on
+  Monday and 40 more each morning, less those that have flown.
+- **Birds.** Hour by hour, they eat until they're full, and never more than their appetite. Rain
+  grounds every flight from the hour that it sets in.
+- **Losses.** Each is less than one ant from the colony's exact share. The largest fractions are
+  rounded up, and lots break ties. No two lots are equal, a colony's seat makes no difference, and
+  the smaller of two flights in an hour never loses more. That the lots are drawn fairly is only
+  tested.
+- **Nests.** Survivors found nests only if another colony had survivors in the air within an hour of
+  theirs, and then exactly as many as `help` says.
+- **Your choices.** A day is played only after you've answered both questions, once, and with the
+  promise and releases that were read from your lines. Reading those lines is only tested.
+- **Secret releases.** The rivals' releases depend on nobody else's releases that day, including
+  yours. The seed and the day settle the weather and the lots, whatever anyone chooses.
+- **Whispers.** A rival promises from what was said before its turn, and doesn't look at the weather
+  that will come. It gets each announcement as it would hear it, and moving an hour that was kept
+  from it changes neither its promise nor its releases. An hour is kept from just those whom the
+  speaker shuns, or from whom a call that it joins was kept. Who is shunned is only tested.
+- **Your word.** It counts as kept just when `help` says so. Doing just what you promised always
+  counts, and standing up a colony that promised the same hour never does.
+- **Trust.** It moves each evening by exactly the amounts in `help`. Breaking your word never earns
+  any. Keeping it costs none, unless you openly named the hour after one that you'd heard.
+- **Winning.** The winners are exactly the colonies with the most nests, and the verdict is handed
+  those colonies and their score. Its wording is only tested.
+
+The proofs stop at the screen: none is about the text that's printed. They don't show that the game
+never stops with a panic, either.
 
 ## What's only tested
 
-- How many nests a meeting makes, when rain grounds a flight, and that forecasts and lots are fair.
-- How much trust changes, who is in a circle, and who hears an hour.
+- That the lots, the order of speaking and the temperaments are drawn fairly, and that the forecasts
+  are honest.
+- Who is in a circle, and whom a colony shuns.
 - How the rivals behave, and the balance: each of six simple styles of play wins under half of 500 weeks.
-- Reading what you type, what the screens say, and that they reveal nothing before you've chosen.
+- Reading what you type.
+- What the screens say. A hundred weeks are played through the whole program, and its standings,
+  forecasts, meetings, tables of flights and verdicts are compared with the days that were played.
+  That includes showing no release before you've chosen, and no whispered hour before the evening.
 
-Number ranges that aren't proved are checked as the game runs.
+Number ranges that aren't proved are checked as the game runs. So is that the week isn't over and
+that your releases fit your ready ants, each time that a day is played.
 
 ## The code
 
 In src/, `losses`, `afternoon` and `ledger` are the rules of a flight, `promises` and `trust` those of
 the morning, and `rivals` is the computer's play. `game` ties a week together. Only `main` does
-input and output.
+input and output. Each module's tests are beside it, and transcript.tests reads whole weeks of output.
