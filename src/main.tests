@@ -105,3 +105,11 @@ test "a bad seed is refused" with scenarios {
     expect run_command(each("--seed x", "--seed -1")).exit_code == 2
   })
 }
+
+test "a player who has hung back isn't told that staying home is blameless" with scenarios {
+  with_tool(() => {
+    shown = run_command("--seed 33", input: "40 at 2\nhome\n").stdout
+    expect shown.contains("You have lost the trust of")
+    expect not shown.contains("without blame")
+  })
+}
