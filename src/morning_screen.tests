@@ -1,3 +1,4 @@
+import ./basics { day_count, hour_count }
 import ./game { Game }
 import ./rivals { Call }
 
@@ -47,6 +48,33 @@ test "the player is told that staying home is blameless only when it is" (seed: 
   promise = Promise.fly(20, hour)
   is_excused = replies(game, promise).contains("without blame")
   expect record([game.play_day(promise, [0; 6])], player) == if is_excused { "." } else { "X" }
+}
+
+// Tries calling off a flight at every hour of every day. On the days in `lies` the player then
+// breaks its word, so that there are grudges and whispers too.
+test "a player who's excused from flying is warned of just the rivals who will mind" (
+  seed: u64,
+  lies: [Bool; day_count],
+) {
+  var game = Game.new(seed)
+  for does_lie in lies {
+    for hour in hours {
+      promise = Promise.fly(20, hour)
+      told = replies(game, promise).cut_text("Nobody else promised").1 else continue
+      var twin = copy game
+      expect record([twin.play_day(promise, [0; hour_count])], player) == "."
+
+      for rival in colonies[1..] {
+        was = game.trust.levels[rival][player]
+        now = twin.trust.levels[rival][player]
+        does_mind = now < was or now == -5
+        expect told.contains(name(rival)) == does_mind
+        if does_mind { expect not told.contains("without blame") }
+      }
+    }
+
+    _ = game.play_day(:stay_home, [if does_lie { 1 } else { 0 }, 0, 0, 0, 0, 0])
+  }
 }
 
 test "the example promise joins an hour that was called" {
