@@ -26,7 +26,7 @@ trust and circles. Besides those:
 - Ants that are too young to fly, held back or rained off all count as waiting.
 - Every release is revealed in the evening, and judged, even if it was rained off.
 - Naming the hour after one that I heard costs trust even if I then stay home. When the meeting says
-  that I may stay home "without blame", it means only that this won't break my word.
+  that I may stay home, it names any colony that will still be annoyed.
 - A whisper hides the hour but not the number. A colony that joins a whispered hour keeps the secret.
 - The player's colony forms opinions, joins circles and whispers by the same rules as the others.
 - The largest group of mutual friends forms a circle first, and no colony is in two.

@@ -1,9 +1,9 @@
 // What the player sees before choosing: the standings, the forecast and the announcements.
 import ./basics { Ants, Colony, Hour, colonies, day_count, hours }
 import ./game { Game, Report, player }
-import ./promises { Heard, Promise, kept_word }
+import ./promises { Heard, Promise, Words, kept_word }
 import ./rivals { Call }
-import ./trust { Level, Trust, circle_level }
+import ./trust { Level, Trust, circle_level, is_hanging_back }
 import ./weather { appetite_spread }
 import ./wording { clock, columns, day_name, heading, name, names }
 
@@ -125,7 +125,8 @@ pub fn promise_question(ready: Ants, earlier: [Call]) -> Text {
 
 // The player's own word, and what the colonies that speak after it say.
 pub fn replies(game: Game, promise: Promise) -> Text {
-  word = game.words(promise)[player]
+  words = game.words(promise)
+  word = words[player]
   calls = game.view(player, game.meeting(promise)).calls
   var lines =
     [Call { speaker: player, heard: word.heard_by(player) }].map(call => announcement(call))
@@ -138,10 +139,23 @@ pub fn replies(game: Game, promise: Promise) -> Text {
 
   // A whisper might have named the same hour, and saying whether it did would give that away.
   if promise is :fly(_, hour) and not calls.any(call => may_be_at(call.heard, hour)) {
-    lines.push("Nobody else promised {clock(hour)}, so you may stay home without blame.")
+    lines.push(excuse(words, hour))
   }
 
   lines.join("\n")
+}
+
+// Calling off a flight keeps the player's word, but doesn't undo having named its hour.
+fn excuse(words: Words, hour: Hour) -> Text {
+  annoyed = colonies.filter(rival => is_hanging_back(words, rival, player))
+  if annoyed.is_empty() {
+    return "Nobody else promised {clock(hour)}, so you may stay home without blame."
+  }
+
+  [
+    "Nobody else promised {clock(hour)}, so staying home won't break your word.",
+    "But hanging back an hour will still annoy {names(annoyed)}.",
+  ].join("\n")
 }
 
 fn may_be_at(heard: Heard, hour: Hour) -> Bool {

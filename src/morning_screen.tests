@@ -43,10 +43,13 @@ test "each row of the trust table is one colony's opinions" {
   ]
 }
 
-test "the player is told that staying home is blameless only when it is" (seed: u64, hour: Hour) {
+test "the player is excused from flying just when staying home keeps its word" (
+  seed: u64,
+  hour: Hour,
+) {
   var game = Game.new(seed)
   promise = Promise.fly(20, hour)
-  is_excused = replies(game, promise).contains("without blame")
+  is_excused = replies(game, promise).contains("Nobody else promised")
   expect record([game.play_day(promise, [0; 6])], player) == if is_excused { "." } else { "X" }
 }
 

@@ -233,7 +233,14 @@ fn meeting_lines(words: Words, ready: Int) -> List<Text> {
   hour = mine.promise.hour() else return lines
   fliers = colonies[1..].filter(rival => words[rival].promise is :fly(_, _))
   if fliers.all(rival => hour_heard(words, rival) is some(theirs) and theirs != hour) {
-    lines.push("Nobody else promised {hour + 1}pm, so you may stay home without blame.")
+    leaders =
+      fliers.filter(rival => words[rival].turn < mine.turn and hour_heard(words, rival) == hour - 1)
+    if leaders.is_empty() {
+      lines.push("Nobody else promised {hour + 1}pm, so you may stay home without blame.")
+    } else {
+      lines.push("Nobody else promised {hour + 1}pm, so staying home won't break your word.")
+      lines.push("But hanging back an hour will still annoy {listed(leaders)}.")
+    }
   }
 
   lines
