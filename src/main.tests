@@ -113,3 +113,11 @@ test "a player who has hung back isn't told that staying home is blameless" with
     expect not shown.contains("without blame")
   })
 }
+
+test "the verdict fits the screen when all five colonies tie" with scenarios {
+  with_tool(() => {
+    shown = run_command("--seed 927", input: "home\nkeep\n".repeat(day_count)).stdout
+    expect shown.contains("shared by Wood, Meadow, Fire, Honeypot and you")
+    expect shown.lines().filter(line => line.size > 78).is_empty()
+  })
+}
