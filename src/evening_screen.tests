@@ -1,5 +1,6 @@
 import ./afternoon
-import ./basics { Plans, colony_count, per_colony }
+import ./basics { Ants, Plans, colony_count, per_colony }
+import ./page { expect_fits }
 import ./promises { Promise, Word, Words }
 import ./weather { Weather }
 
@@ -55,4 +56,21 @@ test "the verdict" {
   expect verdict([0], 70) == "You win, with 70 new nests!"
   expect verdict([3], 1) == "Fire wins, with 1 new nest."
   expect verdict([0, 2], 64) == "The win is shared by Meadow and you, with 64 new nests each."
+}
+
+test "any evening fits the screen" (
+  words: Words,
+  plans: Plans,
+  weather: Weather,
+  before: Trust,
+  after: Trust,
+) {
+  flight = afternoon.fly(plans, weather, [0, 1, 2, 3, 4])
+  expect_fits(dusk(Report { words, plans, weather, afternoon: flight }, before, after))
+}
+
+test "any verdict fits the screen" (nests: Ants) {
+  for members in 1..(1 << colony_count) {
+    expect_fits(verdict(colonies.filter(colony => (members >> colony) & 1 == 1), nests))
+  }
 }

@@ -1,6 +1,7 @@
 // These tests run the real main on a simulated machine.
 import server/scenarios { becomes_true, run_command, start_command }
 import ./basics { day_count }
+import ./page { expect_fits }
 
 fn with_tool(scene: fn()) { scenarios.run(main, autostart: false, scene) }
 
@@ -118,6 +119,10 @@ test "the verdict fits the screen when all five colonies tie" with scenarios {
   with_tool(() => {
     shown = run_command("--seed 927", input: "home\nkeep\n".repeat(day_count)).stdout
     expect shown.contains("shared by Wood, Meadow, Fire, Honeypot and you")
-    expect shown.lines().filter(line => line.size > 78).is_empty()
+    expect_fits(shown)
   })
+}
+
+test "the help and each mistake fit the screen" (mistake: commands.Mistake) {
+  expect_fits("{help.introduction}\n{help.rules}\n{mistake.message()}")
 }

@@ -1,5 +1,7 @@
 import ./basics { day_count, hour_count }
 import ./game { Game }
+import ./page { expect_fits }
+import ./promises { Word }
 import ./rivals { Call }
 
 test "a whisper is shown without its hour" {
@@ -16,7 +18,7 @@ test "Monday has no standings, and Sunday no outlook" (seed: u64) {
 
   for _ in 0..6 { past.push(game.play_day(:stay_home, [0; 6])) }
   expect dawn(game, past).contains("Nests") and not dawn(game, past).contains("Outlook")
-  expect dawn(game, past).lines().all(line => line.size <= 78)
+  expect_fits(dawn(game, past))
 }
 
 test "the record marks a day at home, a kept promise and a broken one" (seed: u64) {
@@ -83,4 +85,14 @@ test "a player who's excused from flying is warned of just the rivals who will m
 test "the example promise joins an hour that was called" {
   expect promise_question(60, [Call { speaker: 1, heard: :fly(40, 4) }]).contains(`"60 at 5"`)
   expect promise_question(60, [Call { speaker: 1, heard: :whisper(40) }]).contains(`"60 at 2"`)
+}
+
+test "the trust table and the warning to one who hung back fit the screen" (trust: Trust) {
+  expect_fits(trust_table(trust))
+
+  open = [false; 5]
+  var words: Words = [Word { promise: :fly(300, 0), turn: 0, hidden_from: open }; 5]
+  words[player] = Word { promise: :fly(300, 1), turn: 4, hidden_from: open }
+  expect excuse(words, 1).contains("Wood, Meadow, Fire and Honeypot")
+  expect_fits(excuse(words, 1))
 }

@@ -5,6 +5,7 @@ import server/scenarios { run_command }
 import ./basics { Colony, Hour, Plan, colonies, colony_count, day_count, hour_count, hours }
 import ./game { Game, Report, player }
 import ./main
+import ./page { expect_fits }
 import ./promises { Promise, Promised, Words }
 import ./rivals { Temperament }
 
@@ -55,6 +56,7 @@ fn play(seed: u64) -> Week {
   }
 
   printed = run_command("--seed {seed}", input: typed).stdout
+  expect_fits(printed)
   screens = printed.split_text("\n== ").list()
   expect screens.size == 1 + day_count + 1
   for at, edit day in days { day.screen = screens[1 + at] }
