@@ -33,5 +33,6 @@ trust and circles. Besides those:
 - The rivals are steady, eager, wary and sly, one of each, and which is which is told at the end.
   They know only what a player in their place would.
 - Colonies that tie for the most nests share the win.
+- Nothing that's printed is wider than 78 columns.
 - A line that isn't understood is asked for again, and costs nothing.
 - Quitting, or the end of the input, exits with 0 and names no winner. The seed is printed last.

@@ -136,6 +136,6 @@ fn verdict(winners: [Colony], nests: Int) -> Text {
   match winners {
     [only] if only == player => "You win, with {score}!"
     [only] => "{name(only)} wins, with {score}."
-    else => "The win is shared by {names(winners)}, with {score} each."
+    else => paragraph("The win is shared by {names(winners)}, with {score} each.")
   }
 }
