@@ -7,6 +7,10 @@
 - **Who plays.** One person plays one colony, and the computer plays the other four.
 - **Bad weather.** An ant can only be waiting, eaten or surviving, so weather kills none. Rain keeps
   ants at home, and poor air makes fewer nests.
+- **Hanging back.** The spec has no penalty for naming the hour after another's. Ours is 4 trust,
+  even from one who whispered it or then stayed home. A broken word replaces that with its own 2 or
+  5, so with that one colony a lie can cost less than the truth. It could instead be charged only
+  for a flight that's made, or be added to the cost of a lie.
 
 ## Rules that must always hold
 1. Every ant of mine is waiting, eaten or surviving. None appears, vanishes or flies twice.
@@ -25,8 +29,7 @@ trust and circles. Besides those:
 - A promise names one hour, and no more ants than are ready. Releases can be split over any hours.
 - Ants that are too young to fly, held back or rained off all count as waiting.
 - Every release is revealed in the evening, and judged, even if it was rained off.
-- Naming the hour after one that I heard costs trust even if I then stay home. When the meeting says
-  that I may stay home, it names any colony that will still be annoyed.
+- When the meeting says that I may stay home, it names any colony that will still be annoyed.
 - A whisper hides the hour but not the number. A colony that joins a whispered hour keeps the secret.
 - The player's colony forms opinions, joins circles and whispers by the same rules as the others.
 - The largest group of mutual friends forms a circle first, and no colony is in two.

@@ -44,7 +44,7 @@ At either one, `help` prints the rules, `trust` shows who trusts whom, and `quit
 - **Your word.** It counts as kept just when `help` says so. Doing just what you promised always
   counts, and standing up a colony that promised the same hour never does.
 - **Trust.** It moves each evening by exactly the amounts in `help`. Breaking your word never earns
-  any. Keeping it costs none, unless you openly named the hour after one that you'd heard.
+  any. Keeping it costs none, unless you named the hour after one that you'd heard.
 - **Winning.** The winners are exactly the colonies with the most nests, and the verdict is handed
   those colonies and their score. Its wording is only tested.
 

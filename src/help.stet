@@ -26,9 +26,10 @@ pub const rules = """
            If nobody else promised your hour, you may stay home instead.
   TRUST    It runs from -5 to 5. A kept flight of 20 or more earns 1, or 2 from
            those who flew in that hour. A broken word costs 2, or 5 with those
-           you stood up or flew an hour behind. Openly naming the hour after
-           one that you've heard costs 4 with those who named it. A quiet,
-           honest day wears a grudge down by 1.
+           you stood up or flew an hour behind. A quiet, honest day wears a
+           grudge down by 1. But if you name the hour after one that you've
+           heard, even in a whisper, a kept word costs 4 with those who named
+           it. That's so even if you then stay home.
   CIRCLES  Colonies that trust each other at 3 or more form a circle, and follow
            each other's calls. If one member distrusts you (below 0), the whole
            circle keeps its hour from you.

@@ -23,7 +23,7 @@ pub table Conduct | change: Int {
   flew_beside     | 2   // It kept its word, in a serious flight at an hour when we flew too.
   flew_apart      | 1   // It kept its word, in a serious flight at some other hour.
   stayed_out      | 0   // It kept its word, and risked little or nothing.
-  hung_back       | -4  // It heard our hour, and openly chose the one after it.
+  hung_back       | -4  // It kept its word, but had heard our hour and named the one after it.
   lied            | -2  // It broke its word.
   let_us_down     | -5  // It broke its word, and either stood us up or flew an hour behind us.
 }
