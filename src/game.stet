@@ -98,6 +98,7 @@ pub fn Game.view(self, me: Colony, meeting: Meeting) -> View {
   claim result.me == me and result.ready == @ledger.ready(me) and result.trust == @trust
   claim result.forecast == @forecast() and result.days_ahead == @days_ahead()
   claim never uses Game.weather
+  claim never uses Forecast.draw_weather
 
   View {
     me,
@@ -187,6 +188,7 @@ pub fn Game.meeting(self, players_promise: Promise?) -> Meeting {
 fn Game.rival_promise(self, rival: Colony, so_far: Meeting) -> Promise {
   claim if result is :fly(ants, _) { ants <= @ledger.ready(rival) }
   claim never uses Game.weather
+  claim never uses Forecast.draw_weather
 
   var rng = @dice(:promise, @ledger.today(), rival)
   @temperament(rival).announce(@view(rival, so_far), edit rng)
@@ -235,6 +237,7 @@ fn whole_meeting(words: Words) -> Meeting { per_colony(colony => words[colony]) 
 fn Game.rival_plan(self, rival: Colony, words: Words) -> Plan {
   claim result.sum() <= words[rival].promise.plan().sum()
   claim never uses Game.weather
+  claim never uses Forecast.draw_weather
 
   var rng = @dice(:plan, @ledger.today(), rival)
   view = @view(rival, whole_meeting(words))

@@ -11,6 +11,8 @@ import ./game { Game, Report, player }
 import ./help
 import ./morning_screen
 import ./promises { Promise }
+import ./rivals
+import ./weather
 
 // The Day the Ants Fly: a game of timing and loose promises among five ant colonies.
 data Options {
@@ -21,6 +23,10 @@ Options is cli.Cli { seed as "--seed N" }
 
 // Only a played day reveals the rivals' releases, and play_week says when that may happen.
 claim never uses Game.play_day except [play_week]
+
+// Nothing else works out those releases, or the weather that will come.
+claim never uses rivals.Temperament.release except [Game.play_day]
+claim never uses weather.Forecast.draw_weather except [Game.play_day]
 
 // The player quit, or the input ended.
 type Left {}

@@ -8,6 +8,9 @@ import ./weather { appetite_spread }
 import ./wording { clock, columns, day_name, heading, name, names }
 
 pub fn dawn(game: Game, past: [Report]) -> Text {
+  // Nobody has spoken yet.
+  claim never uses Game.meeting
+
   today = game.ledger.today()
   var parts: List<Text> = [heading("{day_name(today)}, day {today + 1} of {day_count}")]
   if not past.is_empty() {
