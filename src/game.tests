@@ -1,4 +1,5 @@
-import ./basics { Ants, Plan, colonies, colony_count, day_count, hour_count }
+import random
+import ./basics { Ants, Hour, Plan, colonies, colony_count, day_count, hour_count }
 import ./promises { Promise }
 
 // One day's choices. Whatever is beyond the ants that are ready is cut off.
@@ -92,6 +93,25 @@ test "no two draws of a week share their dice" (seed: u64) {
 test "each temperament is dealt once" (seed: u64) {
   game = Game.new(seed)
   expect colonies[1..].map(rival => Int(game.temperament(rival))).sorted() == [0, 1, 2, 3]
+}
+
+test "the steady rival never breaks its word, whatever is whispered around it" {
+  set_time_limit(120s)
+  var days_in_the_dark = 0
+  for seed in 0..300 {
+    var game = Game.new(u64(seed)), rng = random.new(seed)
+    steady = colonies[1..].first_where(rival => game.temperament(rival) is :steady)
+      else panic("each temperament is dealt")
+    while not game.ledger.is_over() {
+      promise = Promise.fly(20, Hour(rng.below(hour_count)))
+      report =
+        game.play_day(promise, if rng.chance(0.7) { promise.plan() } else { [1; hour_count] })
+      expect promises.kept_word(report.words, steady, report.plans[steady])
+      if report.words.any(word => word.heard_by(steady) is :whisper(_)) { days_in_the_dark += 1 }
+    }
+  }
+
+  expect days_in_the_dark >= 50
 }
 
 test "no rival's temperament can be told from its seat" {

@@ -70,6 +70,15 @@ test "it doesn't fly alone" (temperament: Temperament, seed: u64) {
   expect temperament.release(view, :fly(60, 2), edit rng) == [0; 6]
 }
 
+test "it doesn't call off a flight that a whisper may have answered" (
+  temperament: Temperament,
+  seed: u64,
+) {
+  var view = morning(everyone_else(:stay_home)), rng = random.new(seed)
+  view.calls[0].heard = :whisper(60)
+  expect temperament.release(view, :fly(60, 2), edit rng) == [0, 0, 60, 0, 0, 0]
+}
+
 test "the sly send friends up early, more so on the last day, and the steady never do" {
   view = morning(everyone_else(:fly(60, 2)))
   last_day = View { ..view, days_ahead: [] }

@@ -81,6 +81,21 @@ test "a circle shuns anyone whom one of its members distrusts" {
   expect trust.shunned_by(1) == [false; colony_count]
 }
 
+test "one member's grudge is enough, whoever holds it and however large the circle" {
+  size = each(1..colony_count)
+  holder = each(0..size)
+  outsider = colony_count - 1
+  var trust = Trust {
+    levels: per_colony(a => per_colony(b => if a != b and max(a, b) < size { 3 } else { 0 })),
+  }
+
+  trust.levels[holder][outsider] = -1
+  for speaker in colonies {
+    expect trust.shunned_by(speaker)
+      == per_colony(listener => speaker < size and listener == outsider)
+  }
+}
+
 test "circles don't overlap, hold only friends, and leave no two friends out" (
   likes: [[Bool; colony_count]; colony_count],
 ) {
