@@ -14,6 +14,7 @@ test "releases" {
   expect parse_releases("home", 60, :fly(40, 2)) == [0; 6]
   expect parse_releases("45 at 3pm and rest at 4pm", 60, :stay_home) == [0, 0, 45, 15, 0, 0]
   expect parse_releases("10 at 1,10 at 1", 60, :stay_home) == [20, 0, 0, 0, 0, 0]
+  expect parse_releases(each("keep 10", "keep, 10 at 4"), 60, :fly(40, 2)) fails :not_understood
 }
 
 test "mistakes" {

@@ -302,6 +302,54 @@ test "the morning gives the forecast, and the evening the weather that came" wit
   )
 }
 
+// Each hour's news, from the releases and the weather alone.
+fn story_lines(report: Report) -> List<Text> {
+  var lines = List<Text>(), risen = 0
+  appetite = report.weather.appetite
+  for hour in hours {
+    if report.weather.rain_from == hour {
+      lines.push("{hour + 1}pm Rain sets in, and nobody else can fly.")
+      break
+    }
+
+    ants = report.plans.sum(plan => plan[hour])
+    if ants == 0 { continue }
+
+    birds: Text = if risen >= appetite {
+      "are too full to move"
+    } else if risen + ants >= appetite {
+      "eat {appetite - risen}, and are full"
+    } else {
+      "leave none, and want more"
+    }
+
+    lines.push("{hour + 1}pm {ants.with_noun("ant rises", "ants rise")}. The birds {birds}.")
+    risen += ants
+  }
+
+  lines
+}
+
+test "the evening follows the last question, and tells of each hour's birds and rain"
+    with scenarios {
+  set_time_limit(120s)
+  for_each_week(
+    week => for day in week.days {
+      if day.report.plans.all(plan => plan.sum() == 0) { continue }
+
+      lines = lines_between(day.screen, "What do you secretly release?", "Promised")
+      expect lines[1].starts_with("The air turns out") and lines[2..] == story_lines(day.report)
+
+      rain = day.report.weather.rain_from
+      if rain is some(start) and day.report.plans.any(plan => plan[start..].sum() > 0) {
+        expect day.screen.contains("released from {start + 1}pm on were rained off")
+      } else {
+        expect not day.screen.contains("rained off")
+      }
+    }
+  )
+}
+
 test "a colony is said to have broken its word just when it did" with scenarios {
   set_time_limit(120s)
   var liars = Set<Colony>()
