@@ -11,6 +11,10 @@
   even from one who whispered it or then stayed home. A broken word replaces that with its own 2 or
   5, so with that one colony a lie can cost less than the truth. It could instead be charged only
   for a flight that's made, or be added to the cost of a lie.
+- **Ties between circles.** When two overlapping groups are equally large and equally trusting, the
+  order of the `trust` table decides, so the player comes first and Honeypot last. Lots could decide.
+- **"Dependable circles."** A colony that joins an outsider's whispered hour keeps that secret even
+  from its own circle. It could instead always tell its circle, and so give the outsider away.
 
 ## Rules that must always hold
 1. Every ant of mine is waiting, eaten or surviving. None appears, vanishes or flies twice.
@@ -27,12 +31,16 @@ The game's `help` (src/help.stet) gives the numbers for hatching, birds, nests, 
 trust and circles. Besides those:
 - The order of speaking is drawn afresh each morning, as are the lots that break ties in rounding.
 - A promise names one hour, and no more ants than are ready. Releases can be split over any hours.
+- "all" and "rest" both mean the ants that the earlier flights on that line have left, so they have
+  to come last.
 - Ants that are too young to fly, held back or rained off all count as waiting.
 - Every release is revealed in the evening, and judged, even if it was rained off.
 - When the meeting says that I may stay home, it names any colony that will still be annoyed.
+- A colony in no circle also keeps its hour from those whom it distrusts.
 - A whisper hides the hour but not the number. A colony that joins a whispered hour keeps the secret.
 - The player's colony forms opinions, joins circles and whispers by the same rules as the others.
-- The largest group of mutual friends forms a circle first, and no colony is in two.
+- The largest group of mutual friends forms a circle first, or of two as large the one with more
+  trust. No colony is in two.
 - The rivals are steady, eager, wary and sly, one of each, and which is which is told at the end.
   They know only what a player in their place would.
 - Colonies that tie for the most nests share the win.

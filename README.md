@@ -36,7 +36,8 @@ At either one, `help` prints the rules, `trust` shows who trusts whom, and `quit
 - **Your choices.** A day is played only after you've answered both questions, once, and with the
   promise and releases that were read from your lines. Reading those lines is only tested.
 - **Secret releases.** The rivals' releases depend on nobody else's releases that day, including
-  yours. The seed and the day settle the weather and the lots, whatever anyone chooses.
+  yours. The seed and the day settle the weather and the lots, whatever anyone chooses. The code that
+  picks the rivals' releases or draws the weather is never called until you've chosen.
 - **Whispers.** A rival promises from what was said before its turn, and doesn't look at the weather
   that will come. It gets each announcement as it would hear it, and moving an hour that was kept
   from it changes neither its promise nor its releases. An hour is kept from just those whom the
@@ -56,11 +57,13 @@ never stops with a panic, either.
 - That the lots, the order of speaking and the temperaments are drawn fairly, and that the forecasts
   are honest.
 - Who is in a circle, and whom a colony shuns.
-- How the rivals behave, and the balance: each of six simple styles of play wins under half of 500 weeks.
+- How the rivals behave, including that the steady one never lies.
+- The balance: each of six simple styles of play wins under half of 500 weeks.
 - Reading what you type.
 - What the screens say. A hundred weeks are played through the whole program, and its standings,
-  forecasts, meetings, tables of flights and verdicts are compared with the days that were played.
-  That includes showing no release before you've chosen, and no whispered hour before the evening.
+  forecasts, meetings, afternoons and verdicts are compared with the days that were played. That
+  includes showing no release before you've chosen, and no whispered hour before the evening.
+- That the screens fit in 78 columns, and that "without blame" means no loss of trust.
 
 Number ranges that aren't proved are checked as the game runs. So is that the week isn't over and
 that your releases fit your ready ants, each time that a day is played.
