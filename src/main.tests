@@ -115,6 +115,23 @@ test "a player who has hung back isn't told that staying home is blameless" with
   })
 }
 
+test "a player who names the next hour and then stays home isn't blamed" with scenarios {
+  with_tool(() => {
+    shown = run_command("--seed 33", input: "40 at 2\nhome\ntrust\nquit\n").stdout
+    expect not shown.contains("hung back") and not shown.contains("You have lost the trust")
+    expect shown.contains("  Wood         0     .       2     2        -5\n")
+  })
+}
+
+test "a rival that names the next hour and then stays home isn't blamed" with scenarios {
+  with_tool(() => {
+    shown = run_command("--seed 573", input: "home\nkeep\ntrust\nquit\n").stdout
+    expect shown.contains("  Wood      40 at 6pm    .    .    .    .    .    .      0")
+    expect not shown.contains("hung back")
+    expect shown.contains("  Meadow       0     0       .     0         2\n")
+  })
+}
+
 test "the verdict fits the screen when all five colonies tie" with scenarios {
   with_tool(() => {
     shown = run_command("--seed 927", input: "home\nkeep\n".repeat(day_count)).stdout
