@@ -366,6 +366,41 @@ test "a colony is said to have broken its word just when it did" with scenarios 
   expect liars.size == colony_count
 }
 
+// Those whom this colony heard name an hour, before it named the next one.
+fn leaders_of(words: Words, follower: Colony) -> List<Colony> {
+  hour = words[follower].promise.hour() else return []
+  colonies.filter(leader => {
+    word = words[leader]
+    word.turn < words[follower].turn
+      and not word.hidden_from[follower]
+      and word.promise.hour() == hour - 1
+  })
+}
+
+test "a colony is said to have hung back just when it flew as promised, behind an hour it had heard"
+    with scenarios {
+  set_time_limit(120s)
+  var flown = 0, called_off = 0
+  for_each_week(
+    week => for day in week.days {
+      for colony in colonies {
+        leaders = leaders_of(day.report.words, colony).sorted_by(leader => leader == player)
+        if not leaders.is_empty() and mark(day.report, colony) == "+" {
+          expect day.screen.contains(
+            "{names[colony]} hung back an hour, which annoyed {listed(leaders).replace("You", "you")}."
+          )
+          flown += 1
+        } else {
+          expect not day.screen.contains("{names[colony]} hung back")
+          if not leaders.is_empty() and mark(day.report, colony) == "." { called_off += 1 }
+        }
+      }
+    }
+  )
+
+  expect flown > 0 and called_off > 0
+}
+
 test "the player is told whose trust was lost that day, and who forgave" with scenarios {
   set_time_limit(120s)
   for_each_week(

@@ -101,6 +101,18 @@ spec fn change_due(
 
 // What everyone thinks once the day's releases have been revealed.
 pub fn Trust.after(self, words: Words, plans: Plans) -> Trust {
+  // Whatever was said, an honest day at home costs nothing, and wears a grudge down by 1.
+  claim every observer in 0..colony_count {
+    every subject in 0..colony_count {
+      was = @levels[observer][subject]
+      if observer != subject
+          and plans[subject].sum() == 0
+          and kept_word(words, subject, plans[subject]) {
+        result.levels[observer][subject] == if was < 0 { was + 1 } else { was }
+      }
+    }
+  }
+
   claim every observer in 0..colony_count {
     every subject in 0..colony_count {
       was = @levels[observer][subject]
