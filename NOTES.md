@@ -7,10 +7,6 @@
 - **Who plays.** One person plays one colony, and the computer plays the other four.
 - **Bad weather.** An ant can only be waiting, eaten or surviving, so weather kills none. Rain keeps
   ants at home, and poor air makes fewer nests.
-- **Hanging back.** The spec has no penalty for naming the hour after another's. Ours is 4 trust,
-  even from one who whispered it or then stayed home. A broken word replaces that with its own 2 or
-  5, so with that one colony a lie can cost less than the truth. It could instead be charged only
-  for a flight that's made, or be added to the cost of a lie.
 - **Ties between circles.** When two overlapping groups are equally large and equally trusting, the
   order of the `trust` table decides, so the player comes first and Honeypot last. Lots could decide.
 - **"Dependable circles."** A colony that joins an outsider's whispered hour keeps that secret even
@@ -25,6 +21,7 @@
 5. Nobody sees my releases before choosing theirs, and I don't see theirs before choosing mine.
 6. Keeping my word is never taken for a lie, and breaking it never earns trust.
 7. The colony with the most new nests wins.
+8. A colony that stays home without breaking its word never loses trust.
 
 ## Other rules
 The game's `help` (src/help.stet) gives the numbers for hatching, birds, nests, weather, promises,
@@ -35,7 +32,8 @@ trust and circles. Besides those:
   to come last.
 - Ants that are too young to fly, held back or rained off all count as waiting.
 - Every release is revealed in the evening, and judged, even if it was rained off.
-- When the meeting says that I may stay home, it names any colony that will still be annoyed.
+- When the meeting says that I may stay home, it names any colony that my flight would annoy.
+- A broken word costs its 2 or 5 in place of the 4 for hanging back, and not on top of it.
 - A colony in no circle also keeps its hour from those whom it distrusts.
 - A whisper hides the hour but not the number. A colony that joins a whispered hour keeps the secret.
 - The player's colony forms opinions, joins circles and whispers by the same rules as the others.

@@ -45,7 +45,9 @@ At either one, `help` prints the rules, `trust` shows who trusts whom, and `quit
 - **Your word.** It counts as kept just when `help` says so. Doing just what you promised always
   counts, and standing up a colony that promised the same hour never does.
 - **Trust.** It moves each evening by exactly the amounts in `help`. Breaking your word never earns
-  any. Keeping it costs none, unless you named the hour after one that you'd heard.
+  any. Keeping it costs none, unless you named the hour after one that you'd heard, and released
+  ants. A colony that stays home without breaking its word never loses trust, and wears each grudge
+  down by 1.
 - **Winning.** The winners are exactly the colonies with the most nests, and the verdict is handed
   those colonies and their score. Its wording is only tested.
 
@@ -63,7 +65,8 @@ never stops with a panic, either.
 - What the screens say. A hundred weeks are played through the whole program, and its standings,
   forecasts, meetings, afternoons and verdicts are compared with the days that were played. That
   includes showing no release before you've chosen, and no whispered hour before the evening.
-- That the screens fit in 78 columns, and that "without blame" means no loss of trust.
+- That the screens fit in 78 columns, that "without blame" means no loss of trust, and that the
+  warning after it names just those whom your flight would annoy.
 
 Number ranges that aren't proved are checked as the game runs. So is that the week isn't over and
 that your releases fit your ready ants, each time that a day is played.

@@ -28,8 +28,9 @@ pub const rules = """
            those who flew in that hour. A broken word costs 2, or 5 with those
            you stood up or flew an hour behind. A quiet, honest day wears a
            grudge down by 1. But if you name the hour after one that you've
-           heard, even in a whisper, a kept word costs 4 with those who named
-           it. That's so even if you then stay home.
+           heard, even in a whisper, a kept flight of any size costs 4 with
+           those you heard, even if it's rained off. Staying home costs nothing
+           unless it breaks your word.
   CIRCLES  Colonies that trust each other at 3 or more form a circle, and follow
            each other's calls. If one member distrusts you (below 0), the whole
            circle keeps its hour from you.

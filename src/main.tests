@@ -107,11 +107,19 @@ test "a bad seed is refused" with scenarios {
   })
 }
 
-test "a player who has hung back isn't told that staying home is blameless" with scenarios {
+test "a player who names the next hour is warned, and blamed for flying, even if it's rained off"
+    with scenarios {
+  (seed, hour, annoyed) =
+    each((33, 2, "Wood"), (66, 4, "Honeypot"), (21, 2, "Wood, Meadow, Fire and Honeypot"))
   with_tool(() => {
-    shown = run_command("--seed 33", input: "40 at 2\nhome\n").stdout
-    expect shown.contains("You have lost the trust of")
-    expect not shown.contains("without blame")
+    shown = run_command("--seed {seed}", input: "40 at {hour}\nkeep\nquit\n").stdout
+    expect shown.contains("""
+      Nobody else promised {hour}pm, so you may stay home without blame.
+      But flying at {hour}pm will annoy {annoyed}.
+      """)
+    expect shown.contains("You hung back an hour, which annoyed {annoyed}.")
+    expect shown.count("distrust (-4)") == annoyed.replace(" and ", ", ").split(',').count()
+    expect shown.contains("released from 1pm on were rained off") == (seed == 21)
   })
 }
 

@@ -148,17 +148,12 @@ pub fn replies(game: Game, promise: Promise) -> Text {
   lines.join("\n")
 }
 
-// Calling off a flight keeps the player's word, but doesn't undo having named its hour.
+// The player may call off the flight, and is told who would mind if it went ahead.
 fn excuse(words: Words, hour: Hour) -> Text {
+  excused = "Nobody else promised {clock(hour)}, so you may stay home without blame."
   annoyed = colonies.filter(rival => is_hanging_back(words, rival, player))
-  if annoyed.is_empty() {
-    return "Nobody else promised {clock(hour)}, so you may stay home without blame."
-  }
-
-  [
-    "Nobody else promised {clock(hour)}, so staying home won't break your word.",
-    "But hanging back an hour will still annoy {names(annoyed)}.",
-  ].join("\n")
+  if annoyed.is_empty() { return excused }
+  "{excused}\nBut flying at {clock(hour)} will annoy {names(annoyed)}."
 }
 
 fn may_be_at(heard: Heard, hour: Hour) -> Bool {

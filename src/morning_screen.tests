@@ -55,9 +55,9 @@ test "the player is excused from flying just when staying home keeps its word" (
   expect record([game.play_day(promise, [0; 6])], player) == if is_excused { "." } else { "X" }
 }
 
-// Tries calling off a flight at every hour of every day. On the days in `lies` the player then
-// breaks its word, so that there are grudges and whispers too.
-test "a player who's excused from flying is warned of just the rivals who will mind" (
+// Tries both making and calling off a flight at every hour of every day. On the days in `lies` the
+// player then breaks its word, so that there are grudges and whispers too.
+test "an excused player stays home without blame, and is warned of just those who'd mind a flight" (
   seed: u64,
   lies: [Bool; day_count],
 ) {
@@ -66,15 +66,18 @@ test "a player who's excused from flying is warned of just the rivals who will m
     for hour in hours {
       promise = Promise.fly(20, hour)
       told = replies(game, promise).cut_text("Nobody else promised").1 else continue
-      var twin = copy game
-      expect record([twin.play_day(promise, [0; hour_count])], player) == "."
+      expect told.contains("without blame")
+
+      var stayed = copy game, flew = copy game
+      expect record([stayed.play_day(promise, [0; hour_count])], player) == "."
+      expect record([flew.play_day(promise, promise.plan())], player) == "+"
 
       for rival in colonies[1..] {
         was = game.trust.levels[rival][player]
-        now = twin.trust.levels[rival][player]
-        does_mind = now < was or now == -5
-        expect told.contains(name(rival)) == does_mind
-        if does_mind { expect not told.contains("without blame") }
+        expect stayed.trust.levels[rival][player] >= was
+
+        now = flew.trust.levels[rival][player]
+        expect told.contains(name(rival)) == (now < was or now == -5)
       }
     }
 

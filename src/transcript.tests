@@ -210,6 +210,17 @@ fn listed(group: [Colony]) -> Text {
   }
 }
 
+// Those whom this colony heard name an hour, before it named the next one.
+fn leaders_of(words: Words, follower: Colony) -> List<Colony> {
+  hour = words[follower].promise.hour() else return []
+  colonies.filter(leader => {
+    word = words[leader]
+    word.turn < words[follower].turn
+      and not word.hidden_from[follower]
+      and word.promise.hour() == hour - 1
+  })
+}
+
 // Every line of the meeting. It's made without any release, or any hour that was kept from the
 // player.
 fn meeting_lines(words: Words, ready: Int) -> List<Text> {
@@ -235,13 +246,10 @@ fn meeting_lines(words: Words, ready: Int) -> List<Text> {
   hour = mine.promise.hour() else return lines
   fliers = colonies[1..].filter(rival => words[rival].promise is :fly(_, _))
   if fliers.all(rival => hour_heard(words, rival) is some(theirs) and theirs != hour) {
-    leaders =
-      fliers.filter(rival => words[rival].turn < mine.turn and hour_heard(words, rival) == hour - 1)
-    if leaders.is_empty() {
-      lines.push("Nobody else promised {hour + 1}pm, so you may stay home without blame.")
-    } else {
-      lines.push("Nobody else promised {hour + 1}pm, so staying home won't break your word.")
-      lines.push("But hanging back an hour will still annoy {listed(leaders)}.")
+    lines.push("Nobody else promised {hour + 1}pm, so you may stay home without blame.")
+    leaders = leaders_of(words, player)
+    if not leaders.is_empty() {
+      lines.push("But flying at {hour + 1}pm will annoy {listed(leaders)}.")
     }
   }
 
@@ -364,17 +372,6 @@ test "a colony is said to have broken its word just when it did" with scenarios 
   )
 
   expect liars.size == colony_count
-}
-
-// Those whom this colony heard name an hour, before it named the next one.
-fn leaders_of(words: Words, follower: Colony) -> List<Colony> {
-  hour = words[follower].promise.hour() else return []
-  colonies.filter(leader => {
-    word = words[leader]
-    word.turn < words[follower].turn
-      and not word.hidden_from[follower]
-      and word.promise.hour() == hour - 1
-  })
 }
 
 test "a colony is said to have hung back just when it flew as promised, behind an hour it had heard"

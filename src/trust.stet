@@ -23,7 +23,7 @@ pub table Conduct | change: Int {
   flew_beside     | 2   // It kept its word, in a serious flight at an hour when we flew too.
   flew_apart      | 1   // It kept its word, in a serious flight at some other hour.
   stayed_out      | 0   // It kept its word, and risked little or nothing.
-  hung_back       | -4  // It kept its word, but had heard our hour and named the one after it.
+  hung_back       | -4  // It flew as promised, but had heard our hour and named the one after it.
   lied            | -2  // It broke its word.
   let_us_down     | -5  // It broke its word, and either stood us up or flew an hour behind us.
 }
@@ -42,7 +42,7 @@ pub fn conduct(words: Words, plans: Plans, observer: Colony, subject: Colony) ->
   }
 
   hour = promised_hour else return :stayed_out
-  if is_hanging_back(words, observer, subject) { return :hung_back }
+  if plans[subject][hour] > 0 and is_hanging_back(words, observer, subject) { return :hung_back }
   if plans[subject][hour] < serious_flight { return :stayed_out }
   if were_we_there { :flew_beside } else { :flew_apart }
 }
@@ -91,7 +91,7 @@ spec fn change_due(
     return if stood_us_up or flew_behind { -5 } else { -2 }
   }
 
-  if named_next_hour(words, observer, subject) { return -4 }
+  if theirs.sum() > 0 and named_next_hour(words, observer, subject) { return -4 }
   if promise is :fly(_, hour) and theirs[hour] >= 20 {
     return if ours[hour] > 0 { 2 } else { 1 }
   }
@@ -119,7 +119,7 @@ pub fn Trust.after(self, words: Words, plans: Plans) -> Trust {
       now = result.levels[observer][subject]
       if observer != subject {
         if kept_word(words, subject, plans[subject]) {
-          now >= was or named_next_hour(words, observer, subject)
+          now >= was or (plans[subject].sum() > 0 and named_next_hour(words, observer, subject))
         } else {
           now < was or now == -highest_level
         }

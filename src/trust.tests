@@ -51,17 +51,30 @@ test "naming the hour after another's is resented only if that hour had been hea
   expect conduct(words, plans, 1, 3) == :flew_apart
 }
 
-test "naming the next hour costs 4 in a whisper or from home, and a lie costs what a lie does" {
+test "flying at the next hour costs 4 even in a whisper, calling it off nothing, and a lie 2 or 5" {
   var words = spoken([:fly(50, 1), :fly(50, 2), :stay_home, :stay_home, :stay_home])
   words[1].hidden_from[0] = each(false, true)
   var plans = as_promised(words)
   expect opinions_of(Trust.new().after(words, plans), 1) == [-4, 0, 1, 1, 1]
 
   plans[1] = [0; 6]
-  expect opinions_of(Trust.new().after(words, plans), 1) == [-4, 0, 0, 0, 0]
+  expect opinions_of(Trust.new().after(words, plans), 1) == [0, 0, 0, 0, 0]
 
   plans[1] = [0, 0, 0, 0, 0, 1]
   expect opinions_of(Trust.new().after(words, plans), 1) == [-2, 0, -2, -2, -2]
+
+  plans[1] = [0, 0, 1, 0, 0, 0]
+  expect opinions_of(Trust.new().after(words, plans), 1) == [-5, 0, -2, -2, -2]
+}
+
+test "one ant at the next hour deepens a grudge, and calling it off wears the grudge down" {
+  words = spoken([:fly(50, 1), :fly(1, 2), :stay_home, :stay_home, :stay_home])
+  var trust = Trust.new(), plans = as_promised(words)
+  trust.levels[0][1] = -1
+  expect trust.after(words, plans).levels[0][1] == -5
+
+  plans[1] = [0; 6]
+  expect trust.after(words, plans).levels[0][1] == 0
 }
 
 test "two flights together make a circle" {
