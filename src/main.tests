@@ -140,6 +140,17 @@ test "a rival that names the next hour and then stays home isn't blamed" with sc
   })
 }
 
+test "the player's circle tells its hour, even when an outsider has whispered the same one"
+    with scenarios {
+  with_tool(() => {
+    shown = run_command("--seed 118", input: "60 at 5\nkeep\n40 at 5\nkeep\nquit\n").stdout
+    wednesday = shown.cut_text("== Wednesday").1 else panic("two days were played")
+    expect wednesday.contains("Circle: Meadow, Fire, Honeypot and you.")
+    expect wednesday.contains(`Wood:     "40 of ours fly." The hour is whispered, and not to you.`)
+    expect wednesday.contains(`Fire:     "40 of ours fly at 2pm."`)
+  })
+}
+
 test "the verdict fits the screen when all five colonies tie" with scenarios {
   with_tool(() => {
     shown = run_command("--seed 927", input: "home\nkeep\n".repeat(day_count)).stdout
