@@ -148,10 +148,22 @@ spec fn Game.was_held_in_turn(self, meeting: Meeting) -> Bool {
   }
 }
 
+// Whoever has spoken was heard in full by every member of its circle.
+spec fn Game.is_open_within_circles(self, meeting: Meeting) -> Bool {
+  every circle in @trust.circles() {
+    every speaker in circle {
+      every listener in circle {
+        if meeting[speaker] is some(word) { word.heard_by(listener) is not :whisper(_) }
+      }
+    }
+  }
+}
+
 // The colonies speak in turn. Without the player's promise, it stops at the player's turn.
 pub fn Game.meeting(self, players_promise: Promise?) -> Meeting {
   claim @can_be_honored(result)
   claim @was_held_in_turn(result)
+  claim @is_open_within_circles(result)
   claim if result[player] is some(word) { players_promise == word.promise }
 
   var meeting: Meeting = [none; colony_count]
