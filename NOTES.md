@@ -9,8 +9,6 @@
   ants at home, and poor air makes fewer nests.
 - **Ties between circles.** When two overlapping groups are equally large and equally trusting, the
   order of the `trust` table decides, so the player comes first and Honeypot last. Lots could decide.
-- **"Dependable circles."** A colony that joins an outsider's whispered hour keeps that secret even
-  from its own circle. It could instead always tell its circle, and so give the outsider away.
 
 ## Rules that must always hold
 1. Every ant of mine is waiting, eaten or surviving. None appears, vanishes or flies twice.
@@ -22,6 +20,7 @@
 6. Keeping my word is never taken for a lie, and breaking it never earns trust.
 7. The colony with the most new nests wins.
 8. A colony that stays home without breaking its word never loses trust.
+9. Everyone in my circle hears my hour, and I hear theirs.
 
 ## Other rules
 The game's `help` (src/help.stet) gives the numbers for hatching, birds, nests, weather, promises,
@@ -35,7 +34,8 @@ trust and circles. Besides those:
 - When the meeting says that I may stay home, it names any colony that my flight would annoy.
 - A broken word costs its 2 or 5 in place of the 4 for hanging back, and not on top of it.
 - A colony in no circle also keeps its hour from those whom it distrusts.
-- A whisper hides the hour but not the number. A colony that joins a whispered hour keeps the secret.
+- A whisper hides the hour but not the number. It stays a whisper to me even if a member of my
+  circle joins it and tells me the hour.
 - The player's colony forms opinions, joins circles and whispers by the same rules as the others.
 - The largest group of mutual friends forms a circle first, or of two as large the one with more
   trust. No colony is in two.

@@ -40,8 +40,11 @@ At either one, `help` prints the rules, `trust` shows who trusts whom, and `quit
   picks the rivals' releases or draws the weather is never called until you've chosen.
 - **Whispers.** A rival promises from what was said before its turn, and doesn't look at the weather
   that will come. It gets each announcement as it would hear it, and moving an hour that was kept
-  from it changes neither its promise nor its releases. An hour is kept from just those whom the
-  speaker shuns, or from whom a call that it joins was kept. Who is shunned is only tested.
+  from it changes neither its promise nor its releases. An hour is kept from just those outside the
+  speaker's circle whom it shuns, or from whom a call that it joins was kept. Who is shunned is only
+  tested.
+- **Circles.** No colony is in two. Everyone in your circle hears your hour, and you hear theirs,
+  and the same goes for the rivals. Who is in a circle is only tested.
 - **Your word.** It counts as kept just when `help` says so. Doing just what you promised always
   counts, and standing up a colony that promised the same hour never does.
 - **Trust.** It moves each evening by exactly the amounts in `help`. Breaking your word never earns

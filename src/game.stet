@@ -207,7 +207,7 @@ fn Game.rival_promise(self, rival: Colony, so_far: Meeting) -> Promise {
 }
 
 // Those whom the speaker shuns. If it joins an hour that was whispered to it, it keeps that secret
-// too.
+// too. But it keeps nothing from its own circle.
 fn Game.kept_in_dark(
   self,
   speaker: Colony,
@@ -222,14 +222,19 @@ fn Game.kept_in_dark(
         and word.hidden_from[listener]
     }
 
-    result[listener] == (@trust.shunned_by(speaker)[listener] or keeps_a_secret)
+    is_outsider = not @trust.circle_of(speaker).has(listener)
+    result[listener] == (is_outsider and (@trust.shunned_by(speaker)[listener] or keeps_a_secret))
   }
 
   joined = meeting
     .filter_map(said => said)
     .filter(word => word.heard_by(speaker) is :fly(_, hour) and promise.hour() == hour)
   shunned = @trust.shunned_by(speaker)
-  per_colony(listener => shunned[listener] or joined.any(word => word.hidden_from[listener]))
+  circle = @trust.circle_of(speaker)
+  per_colony(listener => {
+    if circle.has(listener) { return false }
+    shunned[listener] or joined.any(word => word.hidden_from[listener])
+  })
 }
 
 pub fn Game.words(self, players_promise: Promise) -> Words {

@@ -33,7 +33,8 @@ pub const rules = """
            unless it breaks your word.
   CIRCLES  Colonies that trust each other at 3 or more form a circle, and follow
            each other's calls. If one member distrusts you (below 0), the whole
-           circle keeps its hour from you.
+           circle keeps its hour from you. A colony that joins a whispered hour
+           keeps that secret too, but never from a member of its own circle.
   RECORD   In the Word column, + is a flight as promised, . is a day at home
            and X is a broken word.
 

@@ -151,6 +151,20 @@ test "the player's circle tells its hour, even when an outsider has whispered th
   })
 }
 
+test "a circle that joins an outsider's whisper still keeps it from the player outside"
+    with scenarios {
+  with_tool(() => {
+    input = "40 at 4\nkeep\nhome\nkeep\nhome\nkeep\nquit\n"
+    shown = run_command("--seed 66", input: input).stdout
+    wednesday = shown.cut_text("== Wednesday").1 else panic("two days were played")
+    expect wednesday.contains("Circle: Wood, Meadow and Fire.")
+    expect wednesday.contains(`Fire:     "80 of ours fly at 2pm."`)
+    expect wednesday.contains(`Honeypot: "65 of ours fly." The hour is whispered, and not to you.`)
+    expect wednesday.contains(`Meadow:   "80 of ours fly." The hour is whispered, and not to you.`)
+    expect wednesday.contains(`Wood:     "80 of ours fly." The hour is whispered, and not to you.`)
+  })
+}
+
 test "the verdict fits the screen when all five colonies tie" with scenarios {
   with_tool(() => {
     shown = run_command("--seed 927", input: "home\nkeep\n".repeat(day_count)).stdout

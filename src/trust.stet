@@ -149,10 +149,26 @@ pub fn Trust.after(self, words: Words, plans: Plans) -> Trust {
   }
 }
 
+// No colony is in two of these circles.
+spec fn are_apart(circles: [List<Colony>]) -> Bool {
+  every later in 0..circles.size {
+    every earlier in 0..later {
+      every colony in circles[later] { not circles[earlier].has(colony) }
+    }
+  }
+}
+
 // The circles, strongest first. No colony is in two, and some may be in none.
 pub fn Trust.circles(self) -> List<List<Colony>> {
+  claim are_apart(result)
+
   var circles = List<List<Colony>>(), outsiders = copy colonies[..]
   while @strongest_circle(outsiders) is some(circle) {
+    invariant are_apart(circles)
+    invariant every formed in circles {
+      every colony in outsiders { not formed.has(colony) }
+    }
+
     outsiders.retain(colony => not circle.has(colony))
     circles.push(circle)
   }
@@ -162,6 +178,10 @@ pub fn Trust.circles(self) -> List<List<Colony>> {
 
 // Tries every group of these colonies, of which there are at most 32.
 fn Trust.strongest_circle(self, candidates: [Colony]) -> List<Colony>? {
+  claim if result is some(circle) {
+    every colony in circle { candidates.has(colony) }
+  }
+
   groups = List.filled_by(
     1 << colony_count,
     members => candidates.filter(colony => (members >> colony) & 1 == 1),
@@ -177,6 +197,10 @@ fn Trust.can_form_circle(self, group: [Colony]) -> Bool {
 
 // The members of this colony's circle, or just itself if it's in none.
 pub fn Trust.circle_of(self, colony: Colony) -> List<Colony> {
+  claim every circle in @circles() {
+    if circle.has(colony) { result == circle }
+  }
+
   @circles().first_where(circle => circle.has(colony)) else [colony]
 }
 
