@@ -40,7 +40,7 @@ trust and circles. Besides those:
 - The largest group of mutual friends forms a circle first, or of two as large the one with more
   trust. No colony is in two.
 - The rivals are steady, eager, wary and sly, one of each, and which is which is told at the end.
-  They know only what a player in their place would.
+  They know only what a player in their place would, and each decides on betrayal by its own luck.
 - Colonies that tie for the most nests share the win.
 - Nothing that's printed is wider than 78 columns.
 - A line that isn't understood is asked for again, and costs nothing.

@@ -62,7 +62,8 @@ never stops with a panic, either.
 - That the lots, the order of speaking and the temperaments are drawn fairly, and that the forecasts
   are honest.
 - Who is in a circle, and whom a colony shuns.
-- How the rivals behave, including that the steady one never lies.
+- How the rivals behave, including that the steady one never lies, and that each decides on betrayal
+  by its own luck.
 - The balance: each of six simple styles of play wins under half of 500 weeks.
 - Reading what you type.
 - What the screens say. A hundred weeks are played through the whole program, and its standings,

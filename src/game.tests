@@ -186,6 +186,59 @@ test "on every day, each colony is as likely to lose a tie or speak first, whoev
   expect is_about(opener_loses, day_count * one_in_five)
 }
 
+// Whether two things happen together about as often as they would by chance. Each trial says which
+// of them happened. It allows 4.5 standard deviations, as a test may compare hundreds of pairs.
+fn are_independent(trials: [(Bool, Bool)]) -> Bool {
+  size = F64(trials.size)
+  first = F64(trials.count(trial => trial.0)) / size
+  second = F64(trials.count(trial => trial.1)) / size
+  both = F64(trials.count(trial => trial.0 and trial.1)) / size
+  deviation = (first * (1.0 - first) * second * (1.0 - second) / size).sqrt()
+  (both - first * second).abs() <= 4.5 * deviation
+}
+
+// Moves on to the next morning, with no ant flown and no opinion changed.
+fn Game.skip_day(edit self) {
+  _ = @ledger.fly([[0; hour_count]; colony_count], @weather(), @lots())
+}
+
+// Whether the rival goes an hour after 30 that it promised beside four flights of 60. That pays
+// under any forecast, so only its luck decides.
+fn Game.would_betray(self, temperament: Temperament) -> Bool {
+  rival = colonies[1..].first_where(rival => @temperament(rival) == temperament)
+    else panic("each temperament is dealt")
+  words: Words = per_colony(turn => Word {
+    promise: :fly(if turn == rival { 30 } else { 60 }, 0),
+    turn,
+    hidden_from: [false; colony_count],
+  })
+
+  @rival_plan(rival, words)[1] > 0
+}
+
+test "a rival's betrayal says nothing about another's, or about its own on another day" {
+  set_time_limit(120s)
+  liars = [Temperament.eager, :wary, :sly]
+  weeks = List.filled_by(1000, seed => {
+    var game = Game.new(u64(seed)), betrayals = List<Bool>()
+    while not game.ledger.is_over() {
+      for liar in liars { betrayals.push(game.would_betray(liar)) }
+      game.skip_day()
+    }
+
+    betrayals
+  })
+
+  for one in 0..day_count * liars.size {
+    is_sunday = one / liars.size == day_count - 1
+    chance = liars[one % liars.size].treachery * if is_sunday { 2.0 } else { 1.0 }
+    expect (F64(weeks.count(week => week[one])) / F64(weeks.size) - chance).abs() < 0.05
+    for other in 0..one {
+      expect are_independent(weeks.map(week => (week[one], week[other])))
+    }
+  }
+}
+
 test "a rival that's shunned hears how many will fly, but not when" {
   var meeting: Meeting = [none; colony_count]
   meeting[player] = Word {

@@ -165,6 +165,15 @@ test "a circle that joins an outsider's whisper still keeps it from the player o
   })
 }
 
+test "Wood's own luck has it break its word on seed 31, while the others keep theirs"
+    with scenarios {
+  with_tool(() => {
+    shown = run_command("--seed 31", input: "home\nkeep\nquit\n").stdout
+    expect shown.contains("Wood broke its word, and let down Meadow, Fire and Honeypot.")
+    expect shown.count(" broke ") == 1
+  })
+}
+
 test "the verdict fits the screen when all five colonies tie" with scenarios {
   with_tool(() => {
     shown = run_command("--seed 927", input: "home\nkeep\n".repeat(day_count)).stdout
