@@ -26,6 +26,7 @@
 The game's `help` (src/help.stet) gives the numbers for hatching, birds, nests, weather, promises,
 trust and circles. Besides those:
 - The order of speaking is drawn afresh each morning, as are the lots that break ties in rounding.
+- The forecast tells no more about the weather than it says.
 - A promise names one hour, and no more ants than are ready. Releases can be split over any hours.
 - "all" and "rest" both mean the ants that the earlier flights on that line have left, so they have
   to come last.

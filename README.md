@@ -60,7 +60,7 @@ never stops with a panic, either.
 ## What's only tested
 
 - That the lots, the order of speaking and the temperaments are drawn fairly, and that the forecasts
-  are honest.
+  are honest, and tell no more about the weather than they say.
 - Who is in a circle, and whom a colony shuns.
 - How the rivals behave, including that the steady one never lies, and that each decides on betrayal
   by its own luck.

@@ -1,5 +1,5 @@
 import random
-import ./basics { Ants, Hour, Plan, colonies, colony_count, day_count, hour_count }
+import ./basics { Ants, Hour, Plan, colonies, colony_count, day_count, hour_count, hours }
 import ./promises { Promise }
 
 // One day's choices. Whatever is beyond the ants that are ready is cut off.
@@ -237,6 +237,64 @@ test "a rival's betrayal says nothing about another's, or about its own on anoth
       expect are_independent(weeks.map(week => (week[one], week[other])))
     }
   }
+}
+
+// Something that may happen today, with the chance that the forecast and the help give it.
+data Bet { on: Text, chance: F64, won: Bool }
+
+fn Game.bets(self) -> List<Bet> {
+  forecast = @forecast()
+  came = @weather()
+  extra = came.appetite - forecast.appetite
+  [
+    Bet { on: "a change of air", chance: 0.25, won: came.air != forecast.air },
+    Bet { on: "hungrier birds", chance: 20.0 / 41.0, won: extra > 0 },
+    Bet { on: "birds near either limit", chance: 20.0 / 41.0, won: extra.abs() > 10 },
+  ]
+    + hours.map(hour => Bet {
+      on: "a dry {hour + 1}pm",
+      chance: forecast.sky.dry_chance(hour),
+      won: not came.is_raining(hour),
+    })
+}
+
+// What a player can see this morning, and might read the weather from.
+fn Game.clues(self) -> List<Text> {
+  today = @forecast()
+  [
+    "day {@ledger.today()}",
+    "{today.sky} sky",
+    "appetite {today.appetite}",
+    "{today.air} air after an outlook of {@outlook(@ledger.today()).air}",
+    "colony {@shuffled_colonies(:speaking_order)[0]} speaks first",
+  ] + @days_ahead().first_items(1).map(next => "{next.air} and {next.sky} tomorrow")
+}
+
+// How many more bets were won than their chances said, and the variance that luck would give that.
+data Winnings { excess: F64 = 0.0, variance: F64 = 0.0 }
+
+test "nothing that the morning shows gives better odds on the weather than the forecast states" {
+  set_time_limit(120s)
+  var winnings = Map<Text, Winnings>()
+  for seed in 0..2000 {
+    var game = Game.new(u64(seed)), yesterday = List<Text>()
+    while not game.ledger.is_over() {
+      bets = game.bets()
+      for clue in game.clues() + yesterday {
+        for bet in bets {
+          edit sum = winnings.get_or_insert("{bet.on}, given {clue}", Winnings {})
+          sum.excess += (if bet.won { 1.0 } else { 0.0 }) - bet.chance
+          sum.variance += bet.chance * (1.0 - bet.chance)
+        }
+      }
+
+      yesterday = bets.filter(bet => bet.won).map(bet => "{bet.on} yesterday")
+      game.skip_day()
+    }
+  }
+
+  // There are some 450 sums, so luck is allowed 4.5 standard deviations.
+  expect winnings.filter((_, sum) => sum.excess.abs() > 4.5 * sum.variance.sqrt()).keys() == []
 }
 
 test "a rival that's shunned hears how many will fly, but not when" {

@@ -174,6 +174,14 @@ test "Wood's own luck has it break its word on seed 31, while the others keep th
   })
 }
 
+test "the weather's own luck brings 82 ants' worth of birds and rain at 2pm on seed 3"
+    with scenarios {
+  with_tool(() => {
+    shown = run_command("--seed 3", input: "home\nkeep\nquit\n").stdout
+    expect shown.contains("the birds want 82 ants.") and shown.contains("2pm  Rain sets in")
+  })
+}
+
 test "the verdict fits the screen when all five colonies tie" with scenarios {
   with_tool(() => {
     shown = run_command("--seed 927", input: "home\nkeep\n".repeat(day_count)).stdout
