@@ -1,14 +1,10 @@
 # Notes
 
 ## Open questions about the spec
-- **"Send friends up early."** We read this as a betrayal: a colony agrees on an hour with those
-  who trust it, and then flies an hour later, once they have fed the birds. It could also have meant
-  a sacrifice for a friend's sake, which the computer colonies don't make.
-- **Who plays.** One person plays one colony, and the computer plays the other four.
-- **Bad weather.** An ant can only be waiting, eaten or surviving, so weather kills none. Rain keeps
-  ants at home, and poor air makes fewer nests.
-- **Ties between circles.** When two overlapping groups are equally large and equally trusting, the
-  order of the `trust` table decides, so the player comes first and Honeypot last. Lots could decide.
+- **Calling off a flight after a whisper.** The meeting should always tell me when I may call off my
+  flight. We read that as "when I can know it". If an hour was whispered away from me, the meeting
+  says neither that I may stay home nor whom flying would annoy, since its silence on other days
+  would give the hour away. Staying home is still blameless if nobody promised my hour.
 
 ## Rules that must always hold
 1. Every ant of mine is waiting, eaten or surviving. None appears, vanishes or flies twice.
@@ -25,6 +21,10 @@
 ## Other rules
 The game's `help` (src/help.stet) gives the numbers for hatching, birds, nests, weather, promises,
 trust and circles. Besides those:
+- One person plays one colony, and the computer plays the other four.
+- "Send friends up early" is a betrayal: a colony agrees on an hour with those who trust it, and
+  then flies an hour later, once they have fed the birds. No rival sacrifices itself for a friend.
+- Weather kills no ants. Rain keeps them at home, and poor air makes fewer nests.
 - The order of speaking is drawn afresh each morning, as are the lots that break ties in rounding.
 - The forecast tells no more about the weather than it says.
 - A promise names one hour, and no more ants than are ready. Releases can be split over any hours.
@@ -39,7 +39,8 @@ trust and circles. Besides those:
   circle joins it and tells me the hour.
 - The player's colony forms opinions, joins circles and whispers by the same rules as the others.
 - The largest group of mutual friends forms a circle first, or of two as large the one with more
-  trust. No colony is in two.
+  trust. The order of the `trust` table breaks the last tie: of the colonies that are in just one of
+  the two groups, the last in the table loses it for its group. No colony is in two circles.
 - The rivals are steady, eager, wary and sly, one of each, and which is which is told at the end.
   They know only what a player in their place would, and each decides on betrayal by its own luck.
 - Colonies that tie for the most nests share the win.

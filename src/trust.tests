@@ -144,6 +144,20 @@ test "the largest group of friends forms its circle first, however warm a smalle
   expect trust.circles() == [[0, 1, 2, 4]]
 }
 
+test "of two groups as large and as warm, the one with the table's later colony loses" {
+  (winner, loser) = each(([0, 1, 2], [0, 1, 3]), ([1, 2, 3], [0, 1, 4]))
+  var trust = Trust.new()
+  for group in [winner, loser] {
+    for a in group {
+      for b in group {
+        if a != b { trust.levels[a][b] = 3 }
+      }
+    }
+  }
+
+  expect trust.circles()[0] == winner
+}
+
 test "a call that nobody answered can be called off, but not moved" {
   words = spoken([:fly(50, 4), :fly(50, 1), :fly(50, 1), :stay_home, :stay_home])
   var plans: Plans = [[0; 6]; colony_count]
