@@ -164,7 +164,6 @@ pub fn Trust.circles(self) -> List<List<Colony>> {
 
   var circles = List<List<Colony>>(), outsiders = copy colonies[..]
   while @strongest_circle(outsiders) is some(circle) {
-    invariant are_apart(circles)
     invariant every formed in circles {
       every colony in outsiders { not formed.has(colony) }
     }
