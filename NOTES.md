@@ -1,10 +1,12 @@
 # Notes
 
 ## Open questions about the spec
-- **Calling off a flight after a whisper.** The meeting should always tell me when I may call off my
-  flight. We read that as "when I can know it". If an hour was whispered away from me, the meeting
-  says neither that I may stay home nor whom flying would annoy, since its silence on other days
-  would give the hour away. Staying home is still blameless if nobody promised my hour.
+- **What an answer can hint at.** A rival that weighs a plot counts only promises whose hours we have
+  both heard, so no hour that was kept from me enters its sums. But a member of my circle who joins
+  an outsider's whisper keeps its hour from the same colonies, so the rival may leave that promise
+  out. Someone who worked the sums backward could then guess that the whisper named the hour that
+  their friend told them. We count the promises just as the ticket says. Should the rival ignore
+  such a promise on any day when an hour was kept from me?
 
 ## Rules that must always hold
 1. Every ant of mine is waiting, eaten or surviving. None appears, vanishes or flies twice.
@@ -13,14 +15,19 @@
    by less than one ant, and favors no colony.
 4. My survivors found nests only if they meet fliers from another colony.
 5. Nobody sees my releases before choosing theirs, and I don't see theirs before choosing mine.
-6. Keeping my word is never taken for a lie, and breaking it never earns trust.
+6. Keeping my word is never taken for a lie, and breaking it never earns trust. Here and in rule 8,
+   a pact is a word given to the partner alone. Everyone else judges only the public promise.
 7. The colony with the most new nests wins.
 8. A colony that stays home without breaking its word never loses trust.
 9. Everyone in my circle hears my hour, and I hear theirs.
+10. An offer is secret until the evening: the other three rivals release just what they would have
+    without it.
+11. No answer to an offer gives away an hour that was kept from me.
+12. Keeping a pact never costs trust with the partner, and breaking one never earns any.
 
 ## Other rules
 The game's `help` (src/help.stet) gives the numbers for hatching, birds, nests, weather, promises,
-trust and circles. Besides those:
+trust, circles and pacts. Besides those:
 - One person plays one colony, and the computer plays the other four.
 - "Send friends up early" is a betrayal: a colony agrees on an hour with those who trust it, and
   then flies an hour later, once they have fed the birds. No rival sacrifices itself for a friend.
@@ -33,6 +40,8 @@ trust and circles. Besides those:
 - Ants that are too young to fly, held back or rained off all count as waiting.
 - Every release is revealed in the evening, and judged, even if it was rained off.
 - When the meeting says that I may stay home, it names any colony that my flight would annoy.
+- If an hour was whispered away from me, the meeting says neither that I may stay home nor whom
+  flying would annoy. Staying home is still blameless if nobody promised my hour.
 - A broken word costs its 2 or 5 in place of the 4 for hanging back, and not on top of it.
 - A colony in no circle also keeps its hour from those whom it distrusts.
 - A whisper hides the hour but not the number. It stays a whisper to me even if a member of my
@@ -43,6 +52,23 @@ trust and circles. Besides those:
   the two groups, the last in the table loses it for its group. No colony is in two circles.
 - The rivals are steady, eager, wary and sly, one of each, and which is which is told at the end.
   They know only what a player in their place would, and each decides on betrayal by its own luck.
+- When I can make an offer, the meeting ends with an example: the first rival in the `trust` table
+  that I can ask, and its own hour.
+- An offer is turned away for the first of these that applies, and isn't used up: an unknown rival,
+  a bad hour, no flight promised (as at the first question), an offer already answered today, and a
+  rival that told me no hour. Like `keep`, `pact` isn't understood at the first question.
+- The eager and the sly agree to a plot just if they expect more nests from it than if everyone kept
+  their word, by the forecast and the chance of rain. A tie isn't enough. The wary one also has to
+  trust me at 3 or more. The steady one refuses, and tells.
+- In weighing a plot, a rival counts only promises whose hours we have both heard, and my ants at
+  the pact's hour. If I kept my hour from it, it doesn't count on my public promise.
+- A rival that agreed releases exactly as agreed. The sly one, and any that refused, release as they
+  would have without my offer.
+- A pact is judged both ways, so it moves my trust in the partner too.
+- A colony that kept its pact isn't said to have let down or annoyed its partner. If it broke its
+  public promise, the evening still says so. For one that broke its pact, the complaints are those
+  of the public promise.
+- The 2 that I lose when my plot is told comes after the day's usual change and its limits.
 - Colonies that tie for the most nests share the win.
 - Nothing that's printed is wider than 78 columns.
 - A line that isn't understood is asked for again, and costs nothing.
