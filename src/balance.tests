@@ -1,7 +1,7 @@
 // Plays many weeks in simple styles, to check that no mindless one spoils the game.
 import random
-import ./basics { Hour, Plan, colonies, day_count }
-import ./game { Game, player }
+import ./basics { Hour, Plan, colonies, day_count, player }
+import ./game { Game }
 import ./promises { Promise, Promised, kept_word }
 import ./rivals { Temperament }
 

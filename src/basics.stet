@@ -10,6 +10,8 @@ pub type Colony = Int where 0 <= it < colony_count
 
 pub const colonies: [Colony; colony_count] = [0, 1, 2, 3, 4]
 
+pub const player: Colony = 0
+
 // Day 0 is Monday.
 pub type Day = Int where 0 <= it < day_count
 

@@ -1,7 +1,7 @@
 // What the player sees once the releases are revealed, and at the end of the week.
 import ./afternoon { colony_total }
-import ./basics { Colony, Hour, colonies, hours }
-import ./game { Game, Report, player }
+import ./basics { Colony, Hour, colonies, hours, player }
+import ./game { Game, Report }
 import ./morning_screen { standings }
 import ./promises { kept_word }
 import ./rivals { Temperament }

@@ -2,15 +2,15 @@
 // it.
 import random
 import ./afternoon { Afternoon }
-import ./basics { Colony, Day, Lots, Plan, Plans, colonies, colony_count, day_count, per_colony }
+import ./basics {
+  Colony, Day, Lots, Plan, Plans, colonies, colony_count, day_count, per_colony, player,
+}
 import ./ledger { Ledger }
 import ./losses
 import ./promises { Heard, Promise, Word, Words }
 import ./rivals { Call, Temperament, View }
 import ./trust { Trust }
 import ./weather { Forecast, Outlook, Weather }
-
-pub const player: Colony = 0
 
 pub type Game { seed: u64, pub readonly ledger: Ledger, pub readonly trust: Trust }
 

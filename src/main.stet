@@ -4,10 +4,10 @@
 import cli
 import io
 import system
-import ./basics { Plan }
+import ./basics { Plan, player }
 import ./commands
 import ./evening_screen
-import ./game { Game, Report, player }
+import ./game { Game, Report }
 import ./help
 import ./morning_screen
 import ./promises { Promise }

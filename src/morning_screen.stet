@@ -1,6 +1,6 @@
 // What the player sees before choosing: the standings, the forecast and the announcements.
-import ./basics { Ants, Colony, Hour, colonies, day_count, hours }
-import ./game { Game, Report, player }
+import ./basics { Ants, Colony, Hour, colonies, day_count, hours, player }
+import ./game { Game, Report }
 import ./promises { Heard, Promise, Words, kept_word }
 import ./rivals { Call }
 import ./trust { Level, Trust, circle_level, is_hanging_back }

@@ -2,8 +2,8 @@
 // played. It uses none of the screens' code, and keeps its own totals rather than the ledger's.
 import random
 import server/scenarios { run_command }
-import ./basics { Colony, Hour, Plan, colonies, colony_count, day_count, hour_count, hours }
-import ./game { Game, Report, player }
+import ./basics { Colony, Hour, Plan, colonies, colony_count, day_count, hour_count, hours, player }
+import ./game { Game, Report }
 import ./main
 import ./page { expect_fits }
 import ./promises { Promise, Promised, Words }

@@ -1,8 +1,7 @@
 // The names and phrases that every screen shares.
 import unicode
 import unicode/wrapping
-import ./basics { Colony, Day, Hour, colony_count, day_count }
-import ./game { player }
+import ./basics { Colony, Day, Hour, colony_count, day_count, player }
 
 const page_width = 78.0
 const colony_names: [Str; colony_count] = ["You", "Wood", "Meadow", "Fire", "Honeypot"]
