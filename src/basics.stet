@@ -12,6 +12,8 @@ pub const colonies: [Colony; colony_count] = [0, 1, 2, 3, 4]
 
 pub const player: Colony = 0
 
+pub type Rival = Colony where it != player
+
 // Day 0 is Monday.
 pub type Day = Int where 0 <= it < day_count
 

@@ -7,6 +7,7 @@ import ./basics {
 }
 import ./ledger { Ledger }
 import ./losses
+import ./pacts { Answer, Pact }
 import ./promises { Heard, Promise, Word, Words }
 import ./rivals { Call, Temperament, View }
 import ./trust { Trust }
@@ -294,6 +295,50 @@ pub proof fn whispers_do_not_sway_releases(game: Game, rival: Colony, one: Words
   }
 
   prove overheard(whole_meeting(one), rival) == overheard(whole_meeting(other), rival)
+}
+
+// The meeting without the announcements whose hours were kept from the player.
+fn open_to_player(words: Words) -> Meeting {
+  per_colony(at => if words[at].heard_by(player) is :whisper(_) { none } else { words[at] })
+}
+
+// The rival leaves out the hours that were kept from the player, or its answer could reveal them.
+pub fn Game.answer(self, words: Words, offer: Pact) -> Answer {
+  require pacts.can_ask(words, offer.partner)
+  claim never uses Game.weather
+  claim never uses Forecast.draw_weather
+
+  // Everyone agrees to its own hour, and just the steady rival tells of a plot.
+  claim {
+    is_plot = words[offer.partner].promise.hour() != offer.hour
+    is_steady = @temperament(offer.partner) is :steady
+    match result {
+      :agrees(pact) => pact == offer and not (is_plot and is_steady)
+      :refuses(rival) => rival == offer.partner and is_plot and not is_steady
+      :will_tell(rival) => rival == offer.partner and is_plot and is_steady
+    }
+  }
+
+  :fly(players_ants, _) = words[player].promise else panic("an offer needs a promised flight")
+  view = @view(offer.partner, open_to_player(words))
+  @temperament(offer.partner).answer(view, words[offer.partner].promise, offer, players_ants)
+}
+
+// Moving an hour that was kept from the player changes neither who can be asked, nor any answer.
+pub proof fn whispers_do_not_sway_answers(game: Game, offer: Pact, one: Words, other: Words) {
+  require not game.ledger.is_over()
+  require every speaker in 0..colony_count {
+    one[speaker].heard_by(player) == other[speaker].heard_by(player)
+      and one[speaker].hidden_from == other[speaker].hidden_from
+  }
+
+  require not one[player].hidden_from[player]
+  claim pacts.can_ask(one, offer.partner) == pacts.can_ask(other, offer.partner)
+  claim if pacts.can_ask(one, offer.partner) {
+    if game.answer(one, offer) returns first {
+      if game.answer(other, offer) returns second { first == second }
+    }
+  }
 }
 
 // Takes the player's promise and releases, and only then reveals the others'.

@@ -1,5 +1,5 @@
 import random
-import ./basics { Ants, Hour, Plan, colonies, colony_count, day_count, hour_count, hours }
+import ./basics { Ants, Hour, Plan, Rival, colonies, colony_count, day_count, hour_count, hours }
 import ./promises { Promise }
 
 // One day's choices. Whatever is beyond the ants that are ready is cut off.
@@ -100,8 +100,7 @@ test "the steady rival never breaks its word, whatever is whispered around it" {
   var days_in_the_dark = 0
   for seed in 0..300 {
     var game = Game.new(u64(seed)), rng = random.new(seed)
-    steady = colonies[1..].first_where(rival => game.temperament(rival) is :steady)
-      else panic("each temperament is dealt")
+    steady = game.rival_who_is(:steady)
     while not game.ledger.is_over() {
       promise = Promise.fly(20, Hour(rng.below(hour_count)))
       report =
@@ -205,8 +204,7 @@ fn Game.skip_day(edit self) {
 // Whether the rival goes an hour after 30 that it promised beside four flights of 60. That pays
 // under any forecast, so only its luck decides.
 fn Game.would_betray(self, temperament: Temperament) -> Bool {
-  rival = colonies[1..].first_where(rival => @temperament(rival) == temperament)
-    else panic("each temperament is dealt")
+  rival = @rival_who_is(temperament)
   words: Words = per_colony(turn => Word {
     promise: :fly(if turn == rival { 30 } else { 60 }, 0),
     turn,
@@ -363,4 +361,26 @@ test "a colony that joins a whispered hour keeps the secret" {
 
   expect Game.new(1).kept_in_dark(2, :fly(40, 2), meeting) == [true, false, false, false, false]
   expect Game.new(1).kept_in_dark(2, :fly(40, 4), meeting) == [false; colony_count]
+}
+
+fn Game.rival_who_is(self, temperament: Temperament) -> Rival {
+  colonies[1..].first_where(rival => @temperament(rival) == temperament)
+    else panic("each temperament is dealt")
+}
+
+test "a rival weighs a plot by just the promises whose hours it and the player both heard" {
+  game = Game.new(77)
+  partner = game.rival_who_is(:eager)
+  plot = Pact { partner, hour: 1 }
+  var words: Words =
+    per_colony(turn => Word { promise: :fly(60, 0), turn, hidden_from: [false; colony_count] })
+  expect game.answer(words, plot) == :agrees(plot)
+
+  // Going late only pays if the others feed the birds first.
+  listener = each(player, partner)
+  for other in colonies[1..].filter(rival => rival != partner) {
+    words[other].hidden_from[listener] = true
+  }
+
+  expect game.answer(words, plot) == :refuses(partner)
 }

@@ -1,9 +1,10 @@
 // How a computer colony decides. It gets only a View, which holds what a player could know too.
 import random
 import ./afternoon
-import ./basics { Ants, Colony, Hour, Plan, Plans, colony_count, hour_count, hours }
+import ./basics { Ants, Colony, Hour, Plan, Plans, colony_count, hour_count, hours, player }
+import ./pacts { Answer, Pact }
 import ./promises { Heard, Promise, Promised }
-import ./trust { Trust, serious_flight }
+import ./trust { Trust, circle_level, serious_flight }
 import ./weather { Forecast, Outlook, Weather }
 
 // `haste` is added to its wish to fly. `treachery` is the chance that it goes an hour late when
@@ -123,6 +124,12 @@ fn View.expected_nests(self, plan: Plan) -> F64 {
   F64(afternoon.colony_total(afternoon.fly(plans, expected, [0; colony_count]).nests, @me))
 }
 
+// What a flight is worth, for comparing it with another: its nests, weighted by the odds of no
+// rain.
+fn View.worth(self, ants: Promised, hour: Hour) -> F64 {
+  @expected_nests(Promise.fly(ants, hour).plan()) * F64(@forecast.sky.dry_odds(hour))
+}
+
 // Chooses the secret releases, once everyone has spoken.
 pub fn Temperament.release(self, view: View, promise: Promise, edit rng: random.Rng) -> Plan {
   claim result.sum() <= promise.plan().sum()
@@ -133,11 +140,36 @@ pub fn Temperament.release(self, view: View, promise: Promise, edit rng: random.
 
   next_hour = Hour.of(hour + 1) else return promise.plan()
   late = Promise.fly(ants, next_hour).plan()
-  stays_dry = view.forecast.sky.dry_chance(next_hour) / view.forecast.sky.dry_chance(hour)
-  pays = view.expected_nests(late) * stays_dry > view.expected_nests(promise.plan())
+  pays = view.worth(ants, next_hour) > view.worth(ants, hour)
 
   // A good name is worth less as the week runs out.
   var chance = @treachery * if view.is_last_day() { 2.0 } else { 1.0 }
   if partners.any(call => view.distrusts(call.speaker)) { chance += @spite }
   if pays and rng.float() < chance { late } else { promise.plan() }
+}
+
+// Answers the player, who offers to bring `players_ants` to the pact's hour.
+pub fn Temperament.answer(
+  self,
+  view: View,
+  promise: Promise,
+  offer: Pact,
+  players_ants: Promised,
+) -> Answer {
+  :fly(ants, hour) = promise else panic("only a rival that promised a flight is asked")
+  if offer.hour == hour { return :agrees(offer) }
+
+  is_willing = match self {
+    :steady => return :will_tell(offer.partner)
+    :wary => view.trust.levels[view.me][player] >= circle_level
+    :eager | :sly => true
+  }
+
+  var plotted = copy view
+  for edit call in plotted.calls {
+    if call.speaker == player { call.heard = :fly(players_ants, offer.hour) }
+  }
+
+  pays = plotted.worth(ants, offer.hour) > view.worth(ants, hour)
+  if is_willing and pays { :agrees(offer) } else { :refuses(offer.partner) }
 }

@@ -40,6 +40,11 @@ pub fn Weather.is_raining(self, hour: Hour) -> Bool {
 // The chance that ants who are released at this hour get to fly.
 pub fn Sky.dry_chance(self, hour: Hour) -> F64 { (1.0 - F64(@rain_percent) / 100.0).powi(hour + 1) }
 
+// The same chance in trillionths. It's exact, so rounding never decides between two equal bets.
+pub fn Sky.dry_odds(self, hour: Hour) -> Int {
+  (100 - @rain_percent).pow(hour + 1) * Int(100).pow(hour_count - 1 - hour)
+}
+
 pub fn draw_outlook(edit rng: random.Rng) -> Outlook {
   Outlook { air: Air.all[rng.below(Air.all.size)], sky: Sky.all[rng.below(Sky.all.size)] }
 }

@@ -34,3 +34,7 @@ test "rain lasts from its first hour to the end of the day" {
   expect List.filled_by(hour_count, hour => weather.is_raining(hour))
     == [false, false, false, true, true, true]
 }
+
+test "the exact odds of a dry hour are its chance" (sky: Sky, hour: Hour) {
+  expect (F64(sky.dry_odds(hour)) / 1e12 - sky.dry_chance(hour)).abs() < 1e-12
+}
