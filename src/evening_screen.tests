@@ -1,5 +1,6 @@
 import ./afternoon
 import ./basics { Ants, Plans, colony_count, per_colony }
+import ./pacts { Answer }
 import ./page { expect_fits }
 import ./promises { Promise, Word, Words }
 import ./weather { Weather }
@@ -8,6 +9,7 @@ fn evening(promises: [Promise; colony_count], plans: Plans, weather: Weather) ->
   words: Words = per_colony(turn => Word { promise: promises[turn], turn, hidden_from: [false; 5] })
   report = Report {
     words,
+    answer: none,
     plans,
     weather,
     afternoon: afternoon.fly(plans, weather, [0, 1, 2, 3, 4]),
@@ -60,13 +62,14 @@ test "the verdict" {
 
 test "any evening fits the screen" (
   words: Words,
+  answer: Answer?,
   plans: Plans,
   weather: Weather,
   before: Trust,
   after: Trust,
 ) {
   flight = afternoon.fly(plans, weather, [0, 1, 2, 3, 4])
-  expect_fits(dusk(Report { words, plans, weather, afternoon: flight }, before, after))
+  expect_fits(dusk(Report { words, answer, plans, weather, afternoon: flight }, before, after))
 }
 
 test "any verdict fits the screen" (nests: Ants) {

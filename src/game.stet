@@ -16,7 +16,13 @@ import ./weather { Forecast, Outlook, Weather }
 pub type Game { seed: u64, pub readonly ledger: Ledger, pub readonly trust: Trust }
 
 // All that's revealed in the evening.
-pub data Report { words: Words, plans: Plans, weather: Weather, afternoon: Afternoon }
+pub data Report {
+  words: Words,
+  answer: Answer?,
+  plans: Plans,
+  weather: Weather,
+  afternoon: Afternoon,
+}
 
 // Each draw has a stream of its own, so that no choice can change the weather or another's dice.
 type Draw = temperaments | outlook | forecast | weather | speaking_order | lots | promise | plan
@@ -326,13 +332,12 @@ pub fn Game.answer(self, words: Words, offer: Pact) -> Answer {
 
 // Moving an hour that was kept from the player changes neither who can be asked, nor any answer.
 pub proof fn whispers_do_not_sway_answers(game: Game, offer: Pact, one: Words, other: Words) {
-  require not game.ledger.is_over()
+  require not game.ledger.is_over(), one[player].promise == other[player].promise
   require every speaker in 0..colony_count {
     one[speaker].heard_by(player) == other[speaker].heard_by(player)
       and one[speaker].hidden_from == other[speaker].hidden_from
   }
 
-  require not one[player].hidden_from[player]
   claim pacts.can_ask(one, offer.partner) == pacts.can_ask(other, offer.partner)
   claim if pacts.can_ask(one, offer.partner) {
     if game.answer(one, offer) returns first {
@@ -341,13 +346,33 @@ pub proof fn whispers_do_not_sway_answers(game: Game, offer: Pact, one: Words, o
   }
 }
 
-// Takes the player's promise and releases, and only then reveals the others'.
-pub fn Game.play_day(edit self, promise: Promise, plan: Plan) -> Report {
+// Takes the player's promise, releases and any offer, and only then reveals the others' releases.
+pub fn Game.play_day(edit self, promise: Promise, plan: Plan, offer: Pact? = none) -> Report {
   require not @ledger.is_over(), plan.sum() <= @ledger.ready(player)
   claim result.plans[player] == plan and result.words[player].promise == promise
   claim result.words == (old self).words(promise)
+  claim match offer {
+    some(pact) => result.answer == (old self).answer(result.words, pact)
+    none => result.answer is none
+  }
+
+  // A rival that agreed releases just as agreed, unless it's the sly one.
   claim every rival in 1..colony_count {
-    result.plans[rival] == (old self).rival_plan(rival, result.words)
+    result.plans[rival]
+      == if result.answer is some(:agrees(pact))
+          and pact.partner == rival
+          and (old self).temperament(rival) is not :sly {
+            pact.side(result.words[rival].promise).plan()
+          } else {
+            (old self).rival_plan(rival, result.words)
+          }
+  }
+
+  // An offer is a secret from the rivals who weren't asked.
+  claim every rival in 1..colony_count {
+    if offer?.partner != rival {
+      result.plans[rival] == (old self).rival_plan(rival, result.words)
+    }
   }
 
   // The afternoon that's reported is the one that those releases make.
@@ -364,8 +389,13 @@ pub fn Game.play_day(edit self, promise: Promise, plan: Plan) -> Report {
   var plans: Plans = [plan; colony_count]
   for rival in 1..colony_count { plans[rival] = @rival_plan(rival, words) }
 
+  answer = offer.map(pact => @answer(words, pact))
+  if answer is some(:agrees(pact)) and @temperament(pact.partner) is not :sly {
+    plans[pact.partner] = pact.side(words[pact.partner].promise).plan()
+  }
+
   todays_weather = @weather()
   flight = @ledger.fly(plans, todays_weather, @lots())
   @trust = @trust.after(words, plans)
-  Report { words, plans, weather: todays_weather, afternoon: flight }
+  Report { words, answer, plans, weather: todays_weather, afternoon: flight }
 }

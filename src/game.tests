@@ -1,5 +1,6 @@
 import random
 import ./basics { Ants, Hour, Plan, Rival, colonies, colony_count, day_count, hour_count, hours }
+import ./pacts { Pact }
 import ./promises { Promise }
 
 // One day's choices. Whatever is beyond the ants that are ready is cut off.
@@ -383,4 +384,52 @@ test "a rival weighs a plot by just the promises whose hours it and the player b
   }
 
   expect game.answer(words, plot) == :refuses(partner)
+}
+
+// Plays 100 weeks, and on each day tries every offer that the player could make. `check` gets the
+// morning's game, the offer, and the day as it goes without and with it.
+fn for_each_offer(check: fn(Game, Pact, Report, Report)) {
+  for seed in 0..100 {
+    var game = Game.new(u64(seed)), rng = random.new(seed)
+    while not game.ledger.is_over() {
+      promise = Promise.fly(40, Hour(rng.below(3)))
+      plan: Plan = if rng.chance(0.85) { promise.plan() } else { [1; hour_count] }
+      morning = copy game
+      without = game.play_day(promise, plan)
+      for partner in colonies[1..].filter(rival => pacts.can_ask(without.words, rival)) {
+        for hour in hours {
+          var twin = copy morning
+          offer = Pact { partner, hour }
+          check(morning, offer, without, twin.play_day(promise, plan, offer))
+        }
+      }
+    }
+  }
+}
+
+test "an offer changes the releases of a rival that agrees and isn't sly, and nothing else" {
+  set_time_limit(120s)
+  var moved = Set<Temperament>(), sly_moves_promised = 0
+  for_each_offer((game, offer, without, report) => {
+    temperament = game.temperament(offer.partner)
+    var expected = without.plans
+    if report.answer is some(:agrees(_)) {
+      var agreed: Plan = [0; hour_count]
+      agreed[offer.hour] = without.words[offer.partner].promise.plan().sum()
+      if temperament is not :sly {
+        if agreed != expected[offer.partner] { moved.add(temperament) }
+        expected[offer.partner] = agreed
+      } else if agreed != expected[offer.partner] {
+        sly_moves_promised += 1
+      }
+    }
+
+    expect report.plans == expected
+    expect report.words == without.words and report.weather == without.weather
+    if temperament is :steady {
+      expect promises.kept_word(report.words, offer.partner, report.plans[offer.partner])
+    }
+  })
+
+  expect moved.size == 3 and sly_moves_promised >= 100
 }
