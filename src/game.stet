@@ -383,7 +383,7 @@ pub fn Game.play_day(edit self, promise: Promise, plan: Plan, offer: Pact? = non
 
   // The accounts and the opinions change by the day that's reported.
   claim @ledger.is_day_after(old @ledger, result.afternoon)
-  claim @trust == (old @trust).after(result.words, result.plans)
+  claim @trust == (old @trust).after(result.words, result.plans, result.answer)
 
   words = @words(promise)
   var plans: Plans = [plan; colony_count]
@@ -396,6 +396,6 @@ pub fn Game.play_day(edit self, promise: Promise, plan: Plan, offer: Pact? = non
 
   todays_weather = @weather()
   flight = @ledger.fly(plans, todays_weather, @lots())
-  @trust = @trust.after(words, plans)
+  @trust = @trust.after(words, plans, answer)
   Report { words, answer, plans, weather: todays_weather, afternoon: flight }
 }

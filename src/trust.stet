@@ -1,5 +1,8 @@
 // What each colony thinks of the others, and the circles that grow out of it.
-import ./basics { Colony, Plan, Plans, colonies, colony_count, hour_count, hours, per_colony }
+import ./basics {
+  Colony, Plan, Plans, colonies, colony_count, hour_count, hours, per_colony, player,
+}
+import ./pacts { Answer, Faith, faith, informer }
 import ./promises { Words, kept_word }
 
 pub const highest_level = 5
@@ -9,6 +12,10 @@ pub const circle_level = 3
 
 // A smaller flight than this is a token, and earns no friends.
 pub const serious_flight = 20
+
+// What a broken pact costs with the partner, and what a plot that's told costs with every rival.
+const broken_pact_cost = 5
+const told_plot_cost = 2
 
 // Below 0 is distrust.
 pub type Level = Int where -highest_level <= it <= highest_level
@@ -59,10 +66,18 @@ pub fn is_hanging_back(words: Words, leader: Colony, follower: Colony) -> Bool {
     and later == hour + 1
 }
 
-fn level_after(level: Level, seen: Conduct) -> Level {
+fn moved(level: Level, change: Int) -> Level {
+  (level + change).clamp(-highest_level, highest_level)
+}
+
+fn level_after(level: Level, seen: Conduct, in_pact: Faith) -> Level {
   // Any harmless day wears a grudge down, so that a colony with few ants can still make amends.
   change = if seen is :stayed_out and level < 0 { 1 } else { seen.change }
-  (level + change).clamp(-highest_level, highest_level)
+  match in_pact {
+    :no_pact => moved(level, change)
+    :kept => moved(level, max(change, 0))
+    :broken => moved(level, -broken_pact_cost)
+  }
 }
 
 // Whether the follower heard the leader's hour before its own turn, and then named the next one.
@@ -100,51 +115,71 @@ spec fn change_due(
 }
 
 // What everyone thinks once the day's releases have been revealed.
-pub fn Trust.after(self, words: Words, plans: Plans) -> Trust {
+pub fn Trust.after(self, words: Words, plans: Plans, answer: Answer? = none) -> Trust {
   // Whatever was said, an honest day at home costs nothing, and wears a grudge down by 1.
   claim every observer in 0..colony_count {
     every subject in 0..colony_count {
       was = @levels[observer][subject]
       if observer != subject
           and plans[subject].sum() == 0
-          and kept_word(words, subject, plans[subject]) {
+          and kept_word(words, subject, plans[subject])
+          and faith(answer, words, plans, observer, subject) is not :broken {
         result.levels[observer][subject] == if was < 0 { was + 1 } else { was }
       }
     }
   }
 
+  // Keeping a pact never costs trust with the partner, and breaking any word never earns it.
   claim every observer in 0..colony_count {
     every subject in 0..colony_count {
       was = @levels[observer][subject]
       now = result.levels[observer][subject]
+      is_honest = kept_word(words, subject, plans[subject])
+      was_told_on = subject == player and answer is some(:will_tell(_))
       if observer != subject {
-        if kept_word(words, subject, plans[subject]) {
-          now >= was or (plans[subject].sum() > 0 and named_next_hour(words, observer, subject))
-        } else {
-          now < was or now == -highest_level
+        match faith(answer, words, plans, observer, subject) {
+          :kept => if is_honest { now >= was } else { now == was }
+          :no_pact if is_honest => now >= was
+            or (plans[subject].sum() > 0
+              and (named_next_hour(words, observer, subject) or was_told_on))
+          :no_pact | :broken => now < was or now == -highest_level
         }
       }
     }
   }
 
+  // The amounts are those under TRUST and PACTS in the game's help.
   claim every observer in 0..colony_count {
     every subject in 0..colony_count {
       was = @levels[observer][subject]
-      change = if observer == subject {
-        0
-      } else {
-        change_due(was, words, plans, observer, subject)
+      usual = change_due(was, words, plans, observer, subject)
+      change = match faith(answer, words, plans, observer, subject) {
+        :no_pact => usual
+        :kept => if usual < 0 { 0 } else { usual }
+        :broken => -5
       }
 
-      result.levels[observer][subject] == max(-5, min(was + change, 5))
+      judged = max(-5, min(was + change, 5))
+      result.levels[observer][subject]
+        == if observer == subject {
+          was
+        } else if subject == player and informer(answer, plans) is not none {
+          max(-5, judged - 2)
+        } else {
+          judged
+        }
     }
   }
 
+  is_plot_told = informer(answer, plans) is not none
   Trust {
     levels: per_colony(observer => per_colony(subject => {
       level = @levels[observer][subject]
       if observer == subject { return level }
-      level_after(level, conduct(words, plans, observer, subject))
+
+      seen = conduct(words, plans, observer, subject)
+      judged = level_after(level, seen, faith(answer, words, plans, observer, subject))
+      if subject == player and is_plot_told { moved(judged, -told_plot_cost) } else { judged }
     })),
   }
 }
