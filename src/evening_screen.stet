@@ -3,6 +3,7 @@ import ./afternoon { colony_total }
 import ./basics { Colony, Hour, colonies, hours, player }
 import ./game { Game, Report }
 import ./morning_screen { standings }
+import ./pacts { faith, informer }
 import ./promises { kept_word }
 import ./rivals { Temperament }
 import ./trust { Trust, conduct }
@@ -16,7 +17,9 @@ pub fn dusk(report: Report, before: Trust, after: Trust) -> Text {
     [story(report).join("\n"), flights(report)]
   }
 
-  gossip = colonies.filter_map(colony => complaint(report, colony)) + reputation(before, after)
+  var gossip = colonies.filter_map(colony => complaint(report, colony))
+  if pact_news(report) is some(line) { gossip.push(line) }
+  gossip += reputation(before, after)
   if not gossip.is_empty() { parts.push(gossip.map(line => paragraph(line)).join("\n")) }
   parts.join("\n\n")
 }
@@ -83,7 +86,7 @@ fn released(report: Report, colony: Colony, hour: Hour) -> Text {
 
 // What the others hold against this colony, if anything.
 fn complaint(report: Report, colony: Colony) -> Text? {
-  others = colonies.filter(other => other != colony)
+  others = colonies.filter(other => other != colony and not kept_pact(report, colony, other))
   let_down =
     others.filter(other => conduct(report.words, report.plans, other, colony) is :let_us_down)
   tailed = others.filter(other => conduct(report.words, report.plans, other, colony) is :hung_back)
@@ -101,6 +104,20 @@ fn complaint(report: Report, colony: Colony) -> Text? {
   }
 
   none
+}
+
+fn kept_pact(report: Report, colony: Colony, partner: Colony) -> Bool {
+  faith(report.answer, report.words, report.plans, partner, colony) is :kept
+}
+
+fn pact_news(report: Report) -> Text? {
+  if report.answer is some(:agrees(pact)) {
+    yours = if kept_pact(report, player, pact.partner) { "kept" } else { "broke" }
+    theirs = if kept_pact(report, pact.partner, player) { "kept" } else { "broke" }
+    return "Pact for {clock(pact.hour)}: you {yours} it, and {name(pact.partner)} {theirs} it."
+  }
+
+  "{name(try informer(report.answer, report.plans))} tells everyone of your plot."
 }
 
 fn reputation(before: Trust, after: Trust) -> List<Text> {

@@ -1,21 +1,26 @@
 import ./afternoon
 import ./basics { Ants, Plans, colony_count, per_colony }
-import ./pacts { Answer }
+import ./pacts { Answer, Pact }
 import ./page { expect_fits }
 import ./promises { Promise, Word, Words }
 import ./weather { Weather }
 
-fn evening(promises: [Promise; colony_count], plans: Plans, weather: Weather) -> List<Text> {
+fn evening(
+  promises: [Promise; colony_count],
+  plans: Plans,
+  weather: Weather,
+  answer: Answer? = none,
+) -> List<Text> {
   words: Words = per_colony(turn => Word { promise: promises[turn], turn, hidden_from: [false; 5] })
   report = Report {
     words,
-    answer: none,
+    answer,
     plans,
     weather,
     afternoon: afternoon.fly(plans, weather, [0, 1, 2, 3, 4]),
   }
 
-  shown = dusk(report, Trust.new(), Trust.new().after(words, plans))
+  shown = dusk(report, Trust.new(), Trust.new().after(words, plans, answer))
   shown.lines().map(line => "{line}")
 }
 
@@ -52,6 +57,54 @@ test "a day of betrayal and rain" {
 
 test "a quiet day" (weather: Weather) {
   expect evening([:stay_home; 5], [[0; 6]; 5], weather) == ["Nobody flies. The birds go hungry."]
+}
+
+const washout = Weather { air: :mild, rain_from: 0, appetite: 80 }
+
+test "a kept pact leaves the partner out of the complaint, even if it's rained off" {
+  promises: [Promise; 5] = [:fly(60, 1), :fly(60, 1), :stay_home, :stay_home, :stay_home]
+  var plans: Plans = [[0; 6]; 5]
+  plans[0][2] = 60
+  plans[1][1] = 60
+  expect evening(promises, plans, washout, Answer.agrees(Pact { partner: 1, hour: 2 }))
+      .last_items(3)
+    == [
+      "You broke your word.",
+      "Pact for 3pm: you kept it, and Wood broke it.",
+      "You have lost the trust of Meadow, Fire and Honeypot.",
+    ]
+}
+
+test "a partner that hangs back at the pact's hour annoys only the others" {
+  promises: [Promise; 5] = [:fly(60, 1), :fly(60, 1), :fly(60, 2), :stay_home, :stay_home]
+  plans: Plans = per_colony(colony => promises[colony].plan())
+  expect evening(promises, plans, washout, Answer.agrees(Pact { partner: 2, hour: 2 }))
+      .last_items(3)
+    == [
+      "Meadow hung back an hour, which annoyed Wood.",
+      "Pact for 3pm: you broke it, and Meadow kept it.",
+      "You have lost the trust of Meadow.",
+    ]
+}
+
+test "a pact is judged even when nobody flies, but a plot is told only if the player releases ants" {
+  promises: [Promise; 5] = [:fly(60, 0), :fly(60, 4), :stay_home, :stay_home, :stay_home]
+  var plans: Plans = [[0; 6]; 5]
+  expect evening(promises, plans, washout, Answer.agrees(Pact { partner: 1, hour: 4 })) == [
+    "Nobody flies. The birds go hungry.",
+    "",
+    "Pact for 5pm: you broke it, and Wood broke it.",
+    "You have lost the trust of Wood.",
+  ]
+  expect evening(promises, plans, washout, Answer.will_tell(1))
+    == ["Nobody flies. The birds go hungry."]
+
+  plans[0][0] = 1
+  expect evening(promises, plans, washout, Answer.will_tell(1)).last_items(3) == [
+    "You broke your word.",
+    "Wood tells everyone of your plot.",
+    "You have lost the trust of Wood, Meadow, Fire and Honeypot.",
+  ]
 }
 
 test "the verdict" {
