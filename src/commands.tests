@@ -1,4 +1,5 @@
-import ./basics { Ants, Plan, hours }
+import ./basics { Ants, Plan, hours, per_colony }
+import ./promises { Word }
 
 test "promises" {
   expect parse_promise("40 at 3", 60) == :fly(40, 2)
@@ -25,6 +26,60 @@ test "mistakes" {
   expect parse_plan("99999999999999999999 at 1", 60) fails :not_understood
 }
 
+// The player promised 40 at 2pm. Wood stays home, and Meadow keeps its hour from the player.
+fn meeting() -> Words {
+  var words: Words =
+    per_colony(turn => Word { promise: :fly(40, 1), turn, hidden_from: [false; 5] })
+  words[1].promise = :stay_home
+  words[2].hidden_from[player] = true
+  words
+}
+
+test "offers" {
+  line = each("ask Fire at 3", "  ASK  fIRE AT 3PM ", "ask fire at 3 pm")
+  expect parse_move(line, 60, meeting(), none) == :offer(Pact { partner: 3, hour: 2 })
+  expect parse_promise(line, 60) fails :no_flight
+}
+
+test "an unknown rival or a bad hour comes before any other mistake in an offer" (
+  words: Words,
+  answer: Answer?,
+) {
+  garbled =
+    each("ask you at 2", "ask Bob at 7", "ask Fire", "ask Fire at noon", "ask Fire at 2 or 3")
+  expect parse_move(garbled, 300, words, answer) fails :not_understood
+  expect parse_promise(garbled, 300) fails :not_understood
+  expect parse_move("ask Wood at 7", 300, words, answer) fails :no_such_hour
+  expect parse_promise("ask Wood at 0", 300) fails :no_such_hour
+}
+
+test "an offer needs a promised flight, then no earlier answer, and then an hour that was told" (
+  answer: Answer,
+) {
+  var words = meeting()
+  expect parse_move("ask Wood at 2", 60, words, none) fails :no_hour_told(1)
+  expect parse_move("ask Meadow at {each(1..=6)}", 60, words, none) fails :no_hour_told(2)
+  expect parse_move("ask Wood at 2", 60, words, answer) fails :offer_made
+  expect parse_move("ask Fire at 2", 60, words, answer) fails :offer_made
+
+  words[player].promise = :stay_home
+  expect parse_move("ask Wood at 2", 60, words, answer) fails :no_flight
+}
+
+test "\"pact\" moves the promised number to the pact's hour, and \"keep\" doesn't" {
+  agreed = Answer.agrees(Pact { partner: 3, hour: 4 })
+  expect parse_move(" Pact ", 60, meeting(), agreed) == :release([0, 0, 0, 0, 40, 0])
+  expect parse_move("keep", 60, meeting(), agreed) == :release([0, 40, 0, 0, 0, 0])
+  expect parse_move("pact", 60, meeting(), none) fails :no_pact
+  expect parse_move(
+    "pact",
+    60,
+    meeting(),
+    each(Answer.refuses(3), Answer.will_tell(3)),
+  ) fails :no_pact
+  expect parse_promise("pact", 60) fails :not_understood
+}
+
 test "asides" {
   expect parse_aside(" Quit ") == :quit
   expect parse_aside("quite") is none
@@ -43,4 +98,8 @@ test "any plan can be typed, if that many ants are ready" (wanted: Plan, ready: 
 
 test "no line causes a panic" (line: Text, ready: Ants) {
   _ = parse_promise(line, ready) catch _ { return }
+}
+
+test "no line causes a panic at the release question" (line: Text, words: Words, answer: Answer?) {
+  _ = parse_move("{each("", "ask ", "ask Fire at ")}{line}", 300, words, answer) catch _ { return }
 }

@@ -10,6 +10,7 @@ import ./evening_screen
 import ./game { Game, Report }
 import ./help
 import ./morning_screen
+import ./pacts { Answer, Pact }
 import ./promises { Promise }
 import ./rivals
 import ./weather
@@ -27,6 +28,9 @@ claim never uses Game.play_day except [play_week]
 // Nothing else works out those releases, or the weather that will come.
 claim never uses rivals.Temperament.release except [Game.play_day]
 claim never uses weather.Forecast.draw_weather except [Game.play_day]
+
+// A rival is sounded out only by the day's offer.
+claim never uses rivals.Temperament.answer except [ask_releases, Game.play_day]
 
 // The player quit, or the input ended.
 type Left {}
@@ -81,30 +85,61 @@ fn hold_meeting(game: Game) -> Promise {
   promise
 }
 
-fn ask_releases(game: Game, promise: Promise) -> Plan {
+// Returns the player's releases, and the offer that it made before choosing them, if any.
+fn ask_releases(game: Game, promise: Promise) -> (Plan, Pact?) {
   claim if succeeds {
-    last commands.parse_releases returned parsed and parsed == result
+    last commands.parse_move returned :release(parsed) and parsed == result.0
   }
 
-  claim before commands.parse_releases(line, ready, to_keep) {
+  claim before commands.parse_move(line, ready, said, _) {
     last io.read_stdin_line returned some(typed)
       and line == typed.utf8_lossy()
       and ready == game.ledger.ready(player)
-      and to_keep == promise
+      and said[player].promise == promise
+  }
+
+  // At most one offer is answered. It's the one that was typed, and the one that's returned.
+  claim Game.answer.calls.size <= 1
+  claim before Game.answer(_, _, asked) {
+    last commands.parse_move returned :offer(parsed) and parsed == asked
+  }
+
+  claim if succeeds {
+    match result.1 {
+      some(made) => last Game.answer(_, _, asked) returned _ and asked == made
+      none => Game.answer never called
+    }
   }
 
   question = `What do you secretly release? ("keep" your word, "20 at 3, rest at 4", "home")`
-  ask(game, question, line => commands.parse_releases(line, game.ledger.ready(player), promise))
+  words = game.words(promise)
+  var offer: Pact? = none, answer: Answer? = none
+  loop {
+    move = ask(
+      game,
+      question,
+      line => commands.parse_move(line, game.ledger.ready(player), words, answer),
+    )
+    match move {
+      :release(plan) => return (plan, offer)
+      :offer(pact) => {
+        reply = game.answer(words, pact)
+        Console.print(morning_screen.reply_to_offer(reply))
+        offer = pact
+        answer = reply
+      }
+    }
+  }
 }
 
 fn play_week(seed: u64) {
   // Each day is played once, after the player has chosen, and with just what the player chose.
-  claim before Game.play_day(_, played_promise, played_plan) {
+  claim before Game.play_day(_, played_promise, played_plan, played_offer) {
     Game.play_day.calls.size + 1 == ask_releases.calls.size
       and last hold_meeting returned promised
       and promised == played_promise
       and last ask_releases(_, to_keep) returned chosen
-      and chosen == played_plan
+      and chosen == (played_plan, played_offer)
       and to_keep == played_promise
   }
 
@@ -117,9 +152,9 @@ fn play_week(seed: u64) {
   while not game.ledger.is_over() {
     show(morning_screen.dawn(game, past))
     promise = hold_meeting(game)
-    plan = ask_releases(game, promise)
+    (plan, offer) = ask_releases(game, promise)
     morning_trust = game.trust
-    report = game.play_day(promise, plan)
+    report = game.play_day(promise, plan, offer)
     show(evening_screen.dusk(report, morning_trust, game.trust))
     past.push(report)
   }

@@ -1,6 +1,7 @@
 // What the player sees before choosing: the standings, the forecast and the announcements.
 import ./basics { Ants, Colony, Hour, colonies, day_count, hours, player }
 import ./game { Game, Report }
+import ./pacts { Answer }
 import ./promises { Heard, Promise, Words, kept_word }
 import ./rivals { Call }
 import ./trust { Level, Trust, circle_level, is_hanging_back }
@@ -158,4 +159,13 @@ fn excuse(words: Words, hour: Hour) -> Text {
 
 fn may_be_at(heard: Heard, hour: Hour) -> Bool {
   heard is :whisper(_) or (heard is :fly(_, theirs) and theirs == hour)
+}
+
+pub fn reply_to_offer(answer: Answer) -> Text {
+  match answer {
+    :agrees(pact) =>
+      "{name(pact.partner)} agrees to {clock(pact.hour)}. Type \"pact\" to keep your side."
+    :refuses(rival) => "{name(rival)} refuses."
+    :will_tell(rival) => "{name(rival)} refuses, and will tell the others if you release any ants."
+  }
 }
