@@ -116,6 +116,7 @@ test "a player who names the next hour is warned, and blamed for flying, even if
     expect shown.contains("""
       Nobody else promised {hour}pm, so you may stay home without blame.
       But flying at {hour}pm will annoy {annoyed}.
+      You may offer a secret pact, such as "ask Wood at {hour - 1}".
       """)
     expect shown.contains("You hung back an hour, which annoyed {annoyed}.")
     expect shown.count("distrust (-4)") == annoyed.replace(" and ", ", ").split(',').count()

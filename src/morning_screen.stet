@@ -1,7 +1,7 @@
 // What the player sees before choosing: the standings, the forecast and the announcements.
 import ./basics { Ants, Colony, Hour, colonies, day_count, hours, player }
 import ./game { Game, Report }
-import ./pacts { Answer }
+import ./pacts { Answer, can_ask }
 import ./promises { Heard, Promise, Words, kept_word }
 import ./rivals { Call }
 import ./trust { Level, Trust, circle_level, is_hanging_back }
@@ -144,6 +144,11 @@ pub fn replies(game: Game, promise: Promise) -> Text {
   // A whisper might have named the same hour, and saying whether it did would give that away.
   if promise is :fly(_, hour) and not calls.any(call => may_be_at(call.heard, hour)) {
     lines.push(excuse(words, hour))
+  }
+
+  if colonies[1..].first_where(rival => can_ask(words, rival)) is some(first)
+      and words[first].heard_by(player) is :fly(_, hour) {
+    lines.push("You may offer a secret pact, such as \"ask {name(first)} at {hour + 1}\".")
   }
 
   lines.join("\n")

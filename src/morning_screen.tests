@@ -65,7 +65,8 @@ test "an excused player stays home without blame, and is warned of just those wh
   for does_lie in lies {
     for hour in hours {
       promise = Promise.fly(20, hour)
-      told = replies(game, promise).cut_text("Nobody else promised").1 else continue
+      before_hint = replies(game, promise).cut_text("You may offer").0
+      told = before_hint.cut_text("Nobody else promised").1 else continue
       expect told.contains("without blame")
 
       var stayed = copy game, flew = copy game

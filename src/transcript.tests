@@ -253,6 +253,12 @@ fn meeting_lines(words: Words, ready: Int) -> List<Text> {
     }
   }
 
+  for rival in fliers {
+    theirs = hour_heard(words, rival) else continue
+    lines.push("You may offer a secret pact, such as \"ask {names[rival]} at {theirs + 1}\".")
+    break
+  }
+
   lines
 }
 
