@@ -433,3 +433,55 @@ test "an offer changes the releases of a rival that agrees and isn't sly, and no
 
   expect moved.size == 3 and sly_moves_promised >= 100
 }
+
+// The partner's nests by the forecast, from the promises whose hours both sides heard. With
+// `is_plotted`, both sides go at the pact's hour instead.
+fn nests_reckoned(game: Game, words: Words, offer: Pact, is_plotted: Bool) -> Int {
+  var plans: Plans = [[0; hour_count]; colony_count]
+  for colony, word in words {
+    :fly(ants, hour) = word.promise else continue
+    if is_plotted and (colony == player or colony == offer.partner) {
+      plans[colony][offer.hour] = ants
+    } else if not word.hidden_from[player] and not word.hidden_from[offer.partner] {
+      plans[colony][hour] = ants
+    }
+  }
+
+  forecast = game.forecast()
+  dry_day = Weather { air: forecast.air, rain_from: none, appetite: forecast.appetite }
+  afternoon.fly(plans, dry_day, [0; colony_count]).nests.sum(counts => counts[offer.partner])
+}
+
+// The answer that the rules call for, worked out without the rivals' code.
+fn answer_due(game: Game, words: Words, offer: Pact) -> Answer {
+  own_hour = words[offer.partner].promise.hour() else panic("it promised a flight")
+  temperament = game.temperament(offer.partner)
+  if offer.hour == own_hour { return :agrees(offer) }
+  if temperament is :steady { return :will_tell(offer.partner) }
+  if temperament is :wary and game.trust.levels[offer.partner][player] < 3 {
+    return :refuses(offer.partner)
+  }
+
+  sky = game.forecast().sky
+  plotted = F64(nests_reckoned(game, words, offer, true)) * sky.dry_chance(offer.hour)
+  honest = F64(nests_reckoned(game, words, offer, false)) * sky.dry_chance(own_hour)
+  if plotted > honest + 1e-9 { :agrees(offer) } else { :refuses(offer.partner) }
+}
+
+test "every answer is the one that a plain reckoning gives, on days with whispers too" {
+  set_time_limit(120s)
+  var kept_from_player = 0, kept_from_partner = 0, kept_by_player = 0
+  for_each_offer((game, offer, _, report) => {
+    words = report.words
+    expect report.answer == answer_due(game, words, offer)
+
+    if words.any(word => word.heard_by(player) is :whisper(_)) { kept_from_player += 1 }
+    if words[1..].any(word => word.heard_by(offer.partner) is :whisper(_)) {
+      kept_from_partner += 1
+    }
+
+    if words[player].hidden_from[offer.partner] { kept_by_player += 1 }
+  })
+
+  expect kept_from_player >= 100 and kept_from_partner >= 100 and kept_by_player >= 100
+}

@@ -5,6 +5,7 @@ import server/scenarios { run_command }
 import ./basics { Colony, Hour, Plan, colonies, colony_count, day_count, hour_count, hours, player }
 import ./game { Game, Report }
 import ./main
+import ./pacts { Pact, can_ask }
 import ./page { expect_fits }
 import ./promises { Promise, Promised, Words }
 import ./rivals { Temperament }
@@ -45,14 +46,34 @@ fn releases_in_words(promise: Promise, plan: Plan) -> Text {
   hours.filter(hour => plan[hour] > 0).map(hour => "{plan[hour]} at {hour + 1}").join(", ")
 }
 
+// Asks any rival that can be asked, for its own hour or one near it.
+fn choose_offer(words: Words, edit rng: random.Rng) -> Pact? {
+  partner = try rng.choice(colonies[1..].filter(rival => can_ask(words, rival)))
+  own_hour = try words[partner].promise.hour()
+  Pact { partner, hour: Hour.of(own_hour + rng.between(-1, 2)) else own_hour }
+}
+
 // Plays a week directly, and then types the same choices into main.
-fn play(seed: u64) -> Week {
+fn play(seed: u64, makes_offers: Bool = false) -> Week {
   var game = Game.new(seed), rng = random.new(seed), days = List<PlayedDay>(), typed = ""
   for _ in 0..day_count {
-    (promise, plan) = choose(game, edit rng)
-    typed.add("{promise_in_words(promise)}\n{releases_in_words(promise, plan)}\n")
+    (promise, usual_plan) = choose(game, edit rng)
+    typed.add("{promise_in_words(promise)}\n")
+
+    var plan = copy usual_plan, releases = releases_in_words(promise, usual_plan)
+    offer = if makes_offers { choose_offer(game.words(promise), edit rng) } else { none }
+    if offer is some(pact) {
+      typed.add("ask {names[pact.partner]} at {pact.hour + 1}\n")
+      if game.answer(game.words(promise), pact) is :agrees(_) and rng.chance(0.6) {
+        plan = [0; hour_count]
+        plan[pact.hour] = promise.plan().sum()
+        releases = "pact"
+      }
+    }
+
+    typed.add("{releases}\n")
     morning = copy game
-    days.push(PlayedDay { morning, report: game.play_day(promise, plan), screen: "" })
+    days.push(PlayedDay { morning, report: game.play_day(promise, plan, offer), screen: "" })
   }
 
   printed = run_command("--seed {seed}", input: typed).stdout
@@ -442,4 +463,64 @@ test "each morning after Monday lists the circles that have formed" with scenari
   )
 
   expect seen >= 100
+}
+
+fn side_in_words(report: Report, colony: Colony, hour: Hour) -> Text {
+  plan = report.plans[colony]
+  needed = max(report.words[colony].promise.plan().sum(), plan.sum())
+  if 100 * plan[hour] >= 75 * needed { "kept" } else { "broke" }
+}
+
+// What the rival answers, and what the evening says of it.
+fn offer_lines(report: Report) -> List<Text> {
+  match report.answer {
+    none => []
+    some(:refuses(rival)) => ["{names[rival]} refuses."]
+    some(:will_tell(rival)) => {
+      threat = "{names[rival]} refuses, and will tell the others if you release any ants."
+      if report.plans[player].sum() == 0 { return [threat] }
+      [threat, "{names[rival]} tells everyone of your plot."]
+    }
+    some(:agrees(Pact { partner, hour })) => {
+      mine = side_in_words(report, player, hour)
+      theirs = side_in_words(report, partner, hour)
+      [
+        "{names[partner]} agrees to {hour + 1}pm. Type \"pact\" to keep your side.",
+        "Pact for {hour + 1}pm: you {mine} it, and {names[partner]} {theirs} it.",
+      ]
+    }
+  }
+}
+
+test "in weeks with offers, each answer and its outcome are told, and the standings follow"
+    with scenarios {
+  set_time_limit(120s)
+  var outcomes = Set<(Text, Text)>()
+  scenarios.run(
+    main.main,
+    autostart: false,
+    () => for seed in 0..100 {
+      week = play(u64(seed), makes_offers: true)
+      for at, day in week.days {
+        about_offer = plain_lines(day.screen).filter(
+          line => [" agrees ", " refuses", "Pact for", "your plot"].any(sign => line.contains(sign))
+        )
+        expect about_offer == offer_lines(day.report)
+        if day.report.answer is some(:agrees(Pact { partner, hour })) {
+          outcomes.add(
+            (side_in_words(day.report, player, hour), side_in_words(day.report, partner, hour))
+          )
+        }
+
+        if at == 0 { continue }
+
+        levels = day.morning.trust.levels
+        expect_standings(day.screen, week.days[..at], "Thinks of you", rival => {
+          "{attitude(levels[rival][player])} ({levels[rival][player]})"
+        })
+      }
+    },
+  )
+
+  expect outcomes.size == 4
 }

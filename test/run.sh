@@ -27,3 +27,15 @@ done
 { head -c 1000000 /dev/zero | tr '\0' 9; echo; week home keep | head -n 12; echo '300 at 1'; echo keep; } > moves
 check_week 1
 grep -q '300 at 1pm' out
+
+# An offer to every rival on every day, and then the pact, or the promise if there is none.
+for seed in $(seq 1 20); do
+  offers=$(for rival in Wood Meadow Fire Honeypot; do echo "ask $rival at $((seed % 6 + 1))"; done)
+  for day in 1 2 3 4 5 6 7; do printf 'all at 2\n%s\npact\nkeep\n' "$offers"; done > moves
+  check_week "$seed"
+done
+
+# An offer of the whole brood, with a megabyte of spaces in it.
+{ week home keep | head -n 12; echo '300 at 1'; printf ask; head -c 1000000 /dev/zero | tr '\0' ' '; printf 'Wood at 2\nkeep\n'; } > moves
+check_week 1
+grep -Eq '^Wood (agrees|refuses)' out
