@@ -35,10 +35,24 @@ pub const rules = """
            each other's calls. If one member distrusts you (below 0), the whole
            circle keeps its hour from you. A colony that joins a whispered hour
            keeps that secret too, but never from a member of its own circle.
+  PACTS    Once you've promised a flight, you may make one secret offer a day,
+           to a rival that told you its hour: that you each release your
+           promised number at the hour that you name. Every rival agrees to
+           its own hour, and any other is a plot. The eager and the sly join a
+           plot if they expect more nests from it, and so does the wary one if
+           it trusts you at 3 or more. But the sly one then does as it likes.
+           The steady one refuses, and if you release any ants it tells, which
+           costs you 2 more with every rival.
+           A pact is kept by the same three quarters as your word, even in the
+           rain, and can't be called off. It's a word to your partner alone,
+           and the others judge only the public promise. Breaking it costs 5
+           with the partner, in place of the usual change. Keeping it cancels
+           any loss with the partner that day.
   RECORD   In the Word column, + is a flight as promised, . is a day at home
-           and X is a broken word.
+           and X is a broken word. Pacts don't show there.
 
   To promise:  40 at 3   all at 3   home
-  To release:  keep   home   40 at 4   30 at 3, rest at 4
+  To offer:    ask Fire at 3   (when you're asked what you release)
+  To release:  keep   pact   home   40 at 4   30 at 3, rest at 4
   Any time:    help   trust   quit
   """
