@@ -115,6 +115,8 @@ fn ask_releases(game: Game, promise: Promise) -> (Plan, Pact?) {
   words = game.words(promise)
   var offer: Pact? = none, answer: Answer? = none
   loop {
+    invariant Game.answer.calls.size == if answer is none { 0 } else { 1 }
+
     move = ask(
       game,
       question,

@@ -70,12 +70,25 @@ fn moved(level: Level, change: Int) -> Level {
   (level + change).clamp(-highest_level, highest_level)
 }
 
-fn level_after(level: Level, seen: Conduct, in_pact: Faith) -> Level {
+// The change that the public promise alone would make.
+fn usual_change(
+  level: Level,
+  words: Words,
+  plans: Plans,
+  observer: Colony,
+  subject: Colony,
+) -> Int {
+  claim result == change_due(level, words, plans, observer, subject)
+
   // Any harmless day wears a grudge down, so that a colony with few ants can still make amends.
-  change = if seen is :stayed_out and level < 0 { 1 } else { seen.change }
+  seen = conduct(words, plans, observer, subject)
+  if seen is :stayed_out and level < 0 { 1 } else { seen.change }
+}
+
+fn level_after(level: Level, usual: Int, in_pact: Faith) -> Level {
   match in_pact {
-    :no_pact => moved(level, change)
-    :kept => moved(level, max(change, 0))
+    :no_pact => moved(level, usual)
+    :kept => moved(level, max(usual, 0))
     :broken => moved(level, -broken_pact_cost)
   }
 }
@@ -177,8 +190,8 @@ pub fn Trust.after(self, words: Words, plans: Plans, answer: Answer? = none) -> 
       level = @levels[observer][subject]
       if observer == subject { return level }
 
-      seen = conduct(words, plans, observer, subject)
-      judged = level_after(level, seen, faith(answer, words, plans, observer, subject))
+      usual = usual_change(level, words, plans, observer, subject)
+      judged = level_after(level, usual, faith(answer, words, plans, observer, subject))
       if subject == player and is_plot_told { moved(judged, -told_plot_cost) } else { judged }
     })),
   }
