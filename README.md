@@ -71,9 +71,9 @@ and the Word column, judge only the public promise.
   offer, and so do one that refused and the sly one. Any other that agreed releases exactly as
   agreed. Every rival agrees to its own hour, and just the steady one tells of a plot, which it
   never joins. Whether the others join one is only tested.
-- **Answers.** No answer looks at the weather that will come. Moving an hour that was kept from you
-  changes neither whom you can ask nor any answer, so long as everyone is kept from the same
-  announcements as before. NOTES.md has a question about what that leaves open.
+- **Answers.** No answer looks at the weather that will come. Moving an hour that was kept from you,
+  or from the rival, changes neither whether you can ask it nor its answer, so long as each hour is
+  still kept from the same colonies. NOTES.md has a question about what that leaves open.
 - **Trust.** It moves each evening by exactly the amounts in `help`. Keeping a pact never costs any
   with the partner, and breaking one never earns any. Breaking your public word never earns any
   either. Keeping it costs none, except with the partner of a pact that you broke, or if you

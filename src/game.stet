@@ -330,11 +330,18 @@ pub fn Game.answer(self, words: Words, offer: Pact) -> Answer {
   @temperament(offer.partner).answer(view, words[offer.partner].promise, offer, players_ants)
 }
 
-// Moving an hour that was kept from the player changes neither who can be asked, nor any answer.
-pub proof fn whispers_do_not_sway_answers(game: Game, offer: Pact, one: Words, other: Words) {
-  require not game.ledger.is_over(), one[player].promise == other[player].promise
+// Moving an hour that was kept from either side changes neither who can be asked, nor the answer.
+pub proof fn whispers_do_not_sway_answers(
+  game: Game,
+  offer: Pact,
+  side: Colony,
+  one: Words,
+  other: Words,
+) {
+  require not game.ledger.is_over(), side == player or side == offer.partner
+  require one[side].promise == other[side].promise
   require every speaker in 0..colony_count {
-    one[speaker].heard_by(player) == other[speaker].heard_by(player)
+    one[speaker].heard_by(side) == other[speaker].heard_by(side)
       and one[speaker].hidden_from == other[speaker].hidden_from
   }
 
