@@ -66,7 +66,8 @@ and the Word column, judge only the public promise.
 - **Circles.** No colony is in two. Everyone in your circle hears your hour, and you hear theirs,
   and the same goes for the rivals. Who is in a circle is only tested.
 - **Your word.** A promise or a pact counts as kept just when `help` says so. Doing just what you
-  promised always keeps the promise, and standing up a colony that promised the same hour never does.
+  promised always keeps the promise, and standing up a colony that promised the same hour never
+  does.
 - **Offers.** The three rivals that you didn't ask release just what they would have without your
   offer, and so do one that refused and the sly one. Any other that agreed releases exactly as
   agreed. Every rival agrees to its own hour, and just the steady one tells of a plot, which it
