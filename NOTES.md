@@ -1,12 +1,7 @@
 # Notes
 
 ## Open questions about the spec
-- **What an answer can hint at.** A rival that weighs a plot counts only promises whose hours we
-  have both heard, so no hour that was kept from me enters its sums. But a member of my circle who
-  joins an outsider's whisper keeps its hour from the same colonies, so the rival may leave that
-  promise out. Someone who worked the sums backward could then guess that the whisper named the hour
-  that their friend told them. We count the promises just as the ticket says. Should the rival
-  ignore such a promise on any day when an hour was kept from me?
+None.
 
 ## Rules that must always hold
 1. Every ant of mine is waiting, eaten or surviving. None appears, vanishes or flies twice.
@@ -22,7 +17,8 @@
 9. Everyone in my circle hears my hour, and I hear theirs.
 10. An offer is secret until the evening: the other three rivals release just what they would have
     without it.
-11. No answer to an offer gives away an hour that was kept from me.
+11. No answer to an offer gives away an hour that was kept from me. An answer gives nothing away if
+    moving a hidden hour, still kept from the same colonies, doesn't change it.
 12. Keeping a pact never costs trust with the partner, and breaking one never earns any.
 
 ## Other rules

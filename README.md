@@ -74,7 +74,7 @@ and the Word column, judge only the public promise.
   never joins. Whether the others join one is only tested.
 - **Answers.** No answer looks at the weather that will come. Moving an hour that was kept from you,
   or from the rival, changes neither whether you can ask it nor its answer, so long as each hour is
-  still kept from the same colonies. NOTES.md has a question about what that leaves open.
+  still kept from the same colonies.
 - **Trust.** It moves each evening by exactly the amounts in `help`. Keeping a pact never costs any
   with the partner, and breaking one never earns any. Breaking your public word never earns any
   either. Keeping it costs none, except with the partner of a pact that you broke, or if you
