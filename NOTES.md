@@ -1,7 +1,12 @@
 # Notes
 
 ## Open questions about the spec
-None.
+- **Taking back a release.** The ticket on `undo` counts a release as an answer that I can take
+  back. But the evening follows a release at once, so by the next question I have seen the rivals'
+  releases, and choosing mine again would break rule 5 and SPEC.md's "All releases are chosen before
+  any is revealed". We keep that rule: `undo` then says `It is too late to take that back.`, and
+  isn't used up. So only a promise can be taken back. Should a slip in a release have a remedy too,
+  such as a chance to confirm it before the evening?
 
 ## Rules that must always hold
 1. Every ant of mine is waiting, eaten or surviving. None appears, vanishes or flies twice.
@@ -20,10 +25,13 @@ None.
 11. No answer to an offer gives away an hour that was kept from me. An answer gives nothing away if
     moving a hidden hour, still kept from the same colonies, doesn't change it.
 12. Keeping a pact never costs trust with the partner, and breaking one never earns any.
+13. After an undo, the week goes on exactly as if I had never given the answer that I took back,
+    except that my undo is used.
+14. A week without `undo` plays just as it did before there was one, apart from `help`.
 
 ## Other rules
 The game's `help` (src/help.stet) gives the numbers for hatching, birds, nests, weather, promises,
-trust, circles and pacts. Besides those:
+trust, circles, pacts and undo. Besides those:
 - One person plays one colony, and the computer plays the other four.
 - "Send friends up early" is a betrayal: a colony agrees on an hour with those who trust it, and
   then flies an hour later, once they have fed the birds. No rival sacrifices itself for a friend.
@@ -65,6 +73,11 @@ trust, circles and pacts. Besides those:
   public promise, the evening still says so. For one that broke its pact, the complaints are those
   of the public promise.
 - The 2 that I lose when my plot is told comes after the day's usual change and its limits.
+- `undo` takes back my last answer, once a week, and asks its question again without the screen
+  above it. `help`, `trust` and lines that were turned away, even offers, aren't answers.
+- A release stands (rule 5). So does a promise, once a rival has agreed to my offer or refused it.
+- An `undo` is turned away for the first of these that applies, and isn't used up: I've had this
+  week's, I haven't yet given an answer this week, and my last answer has to stand.
 - Colonies that tie for the most nests share the win.
 - Nothing that's printed is wider than 78 columns.
 - A line that isn't understood is asked for again, and costs nothing.
