@@ -12,7 +12,7 @@ import ./help
 import ./morning_screen
 import ./pacts { Answer, Pact }
 import ./promises { Promise }
-import ./rivals
+import ./rivals { Call }
 import ./weather
 
 // The Day the Ants Fly: a game of timing and loose promises among five ant colonies.
@@ -57,17 +57,8 @@ fn ask<T: Owned>(game: Game, question: Str, parse: fn(Str) -> T fails commands.M
   }
 }
 
-fn hold_meeting(game: Game) -> Promise {
-  claim if succeeds {
-    last commands.parse_promise returned parsed and parsed == result
-  }
-
-  claim before commands.parse_promise(line, ready) {
-    last io.read_stdin_line returned some(typed)
-      and line == typed.utf8_lossy()
-      and ready == game.ledger.ready(player)
-  }
-
+// Shows what is said before the player's turn, and returns it.
+fn open_meeting(game: Game) -> List<Call> {
   earlier = game.view(player, game.meeting(none)).calls
   show(
     if earlier.is_empty() {
@@ -77,6 +68,20 @@ fn hold_meeting(game: Game) -> Promise {
     }
   )
   for call in earlier { Console.print(morning_screen.announcement(call)) }
+
+  earlier
+}
+
+fn ask_promise(game: Game, earlier: [Call]) -> Promise {
+  claim if succeeds {
+    last commands.parse_promise returned parsed and parsed == result
+  }
+
+  claim before commands.parse_promise(line, ready) {
+    last io.read_stdin_line returned some(typed)
+      and line == typed.utf8_lossy()
+      and ready == game.ledger.ready(player)
+  }
 
   ready = game.ledger.ready(player)
   question = morning_screen.promise_question(ready, earlier)
@@ -134,15 +139,30 @@ fn ask_releases(game: Game, promise: Promise) -> (Plan, Pact?) {
   }
 }
 
+// Asks the day's two questions. Returns the promise, the releases and any offer.
+fn ask_choices(game: Game) -> (Promise, Plan, Pact?) {
+  claim if succeeds {
+    last ask_promise returned promised
+      and promised == result.0
+      and last ask_releases(_, to_keep) returned chosen
+      and chosen == (result.1, result.2)
+      and to_keep == result.0
+  }
+
+  claim ask_releases.calls.size <= 1
+
+  earlier = open_meeting(game)
+  promise = ask_promise(game, earlier)
+  (plan, offer) = ask_releases(game, promise)
+  (promise, plan, offer)
+}
+
 fn play_week(seed: u64) {
   // Each day is played once, after the player has chosen, and with just what the player chose.
   claim before Game.play_day(_, played_promise, played_plan, played_offer) {
-    Game.play_day.calls.size + 1 == ask_releases.calls.size
-      and last hold_meeting returned promised
-      and promised == played_promise
-      and last ask_releases(_, to_keep) returned chosen
-      and chosen == (played_plan, played_offer)
-      and to_keep == played_promise
+    Game.play_day.calls.size + 1 == ask_choices.calls.size
+      and last ask_choices returned chosen
+      and chosen == (played_promise, played_plan, played_offer)
   }
 
   // The evening shows the day that was just played.
@@ -153,8 +173,7 @@ fn play_week(seed: u64) {
   var game = Game.new(seed), past = List<Report>()
   while not game.ledger.is_over() {
     show(morning_screen.dawn(game, past))
-    promise = hold_meeting(game)
-    (plan, offer) = ask_releases(game, promise)
+    (promise, plan, offer) = ask_choices(game)
     morning_trust = game.trust
     report = game.play_day(promise, plan, offer)
     show(evening_screen.dusk(report, morning_trust, game.trust))
