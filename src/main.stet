@@ -72,12 +72,12 @@ fn open_meeting(game: Game) -> List<Call> {
   earlier
 }
 
-fn ask_promise(game: Game, earlier: [Call]) -> Promise {
+fn ask_promise(game: Game, earlier: [Call], is_undo_used: Bool) -> Promise {
   claim if succeeds {
     last commands.parse_promise returned parsed and parsed == result
   }
 
-  claim before commands.parse_promise(line, ready) {
+  claim before commands.parse_promise(line, ready, _, _) {
     last io.read_stdin_line returned some(typed)
       and line == typed.utf8_lossy()
       and ready == game.ledger.ready(player)
@@ -85,18 +85,23 @@ fn ask_promise(game: Game, earlier: [Call]) -> Promise {
 
   ready = game.ledger.ready(player)
   question = morning_screen.promise_question(ready, earlier)
-  promise = ask(game, question, line => commands.parse_promise(line, ready))
+  today = game.ledger.today()
+  promise = ask(game, question, line => commands.parse_promise(line, ready, today, is_undo_used))
   show(morning_screen.replies(game, promise))
   promise
 }
 
-// Returns the player's releases, and the offer that it made before choosing them, if any.
-fn ask_releases(game: Game, promise: Promise) -> (Plan, Pact?) {
+// Returns the player's releases, and the offer that it made before choosing them, if any. It
+// returns none if the player takes the promise back.
+fn ask_releases(game: Game, promise: Promise, is_undo_used: Bool) -> (Plan, Pact?)? {
   claim if succeeds {
-    last commands.parse_move returned :release(parsed) and parsed == result.0
+    match result {
+      some((plan, _)) => last commands.parse_move returned :release(parsed) and parsed == plan
+      none => last commands.parse_move returned :undo
+    }
   }
 
-  claim before commands.parse_move(line, ready, said, _) {
+  claim before commands.parse_move(line, ready, said, _, _) {
     last io.read_stdin_line returned some(typed)
       and line == typed.utf8_lossy()
       and ready == game.ledger.ready(player)
@@ -110,9 +115,9 @@ fn ask_releases(game: Game, promise: Promise) -> (Plan, Pact?) {
   }
 
   claim if succeeds {
-    match result.1 {
-      some(made) => last Game.answer(_, _, asked) returned _ and asked == made
-      none => Game.answer never called
+    match result {
+      some((_, some(made))) => last Game.answer(_, _, asked) returned _ and asked == made
+      else => Game.answer never called
     }
   }
 
@@ -125,10 +130,11 @@ fn ask_releases(game: Game, promise: Promise) -> (Plan, Pact?) {
     move = ask(
       game,
       question,
-      line => commands.parse_move(line, game.ledger.ready(player), words, answer),
+      line => commands.parse_move(line, game.ledger.ready(player), words, answer, is_undo_used),
     )
     match move {
       :release(plan) => return (plan, offer)
+      :undo => return none
       :offer(pact) => {
         reply = game.answer(words, pact)
         Console.print(morning_screen.reply_to_offer(reply))
@@ -140,21 +146,28 @@ fn ask_releases(game: Game, promise: Promise) -> (Plan, Pact?) {
 }
 
 // Asks the day's two questions. Returns the promise, the releases and any offer.
-fn ask_choices(game: Game) -> (Promise, Plan, Pact?) {
+fn ask_choices(game: Game, edit is_undo_used: Bool) -> (Promise, Plan, Pact?) {
   claim if succeeds {
     last ask_promise returned promised
       and promised == result.0
-      and last ask_releases(_, to_keep) returned chosen
+      and last ask_releases(_, to_keep, _) returned some(chosen)
       and chosen == (result.1, result.2)
       and to_keep == result.0
   }
 
-  claim ask_releases.calls.size <= 1
+  claim Game.answer.calls.size <= 1
 
   earlier = open_meeting(game)
-  promise = ask_promise(game, earlier)
-  (plan, offer) = ask_releases(game, promise)
-  (promise, plan, offer)
+  loop {
+    promise = ask_promise(game, earlier, is_undo_used)
+    if ask_releases(game, promise, is_undo_used) is some((plan, offer)) {
+      return (promise, plan, offer)
+    }
+
+    // The game doesn't change until the day is played, so there's nothing to put back.
+    is_undo_used = true
+    Console.print("You take that back.")
+  }
 }
 
 fn play_week(seed: u64) {
@@ -170,10 +183,10 @@ fn play_week(seed: u64) {
     last Game.play_day returned played and played == shown
   }
 
-  var game = Game.new(seed), past = List<Report>()
+  var game = Game.new(seed), past = List<Report>(), is_undo_used = false
   while not game.ledger.is_over() {
     show(morning_screen.dawn(game, past))
-    (promise, plan, offer) = ask_choices(game)
+    (promise, plan, offer) = ask_choices(game, edit is_undo_used)
     morning_trust = game.trust
     report = game.play_day(promise, plan, offer)
     show(evening_screen.dusk(report, morning_trust, game.trust))
