@@ -1,4 +1,5 @@
 // Takes answers back, or tries to, through the real main.
+import random
 import server/scenarios { run_command }
 import ./main
 
@@ -174,4 +175,106 @@ test "an offer that no rival got to hear doesn't make the promise stand" with sc
     "Fire has told you no hour.",
     taken_back,
   ])
+}
+
+// What is printed up to the question that follows these lines, or up to the verdict.
+fn shown_after(seed: Int, lines: [Text]) -> Text {
+  printed(seed, lines.map(line => "{line}\n").join(""))
+    .trim_suffix("To play this week again, use --seed {seed}.\n")
+    .trim_suffix("\nYou leave before the week is over.\n")
+}
+
+type Given = promise | offer | release
+
+// A plain model of undo, which knows only the ticket's words and weeks that have no undo in them.
+data Model {
+  seed: Int,
+  standing: List<Text> = [],  // The promises, offers and releases that were accepted, and stand.
+  shown: Text,                // What a week of just those lines has printed.
+  last: Given? = none,
+  is_used: Bool = false,
+}
+
+// Returns what should be printed in reply to "undo".
+fn Model.undo(edit self) -> Text {
+  reply = if @is_used {
+    used_up
+  } else if @standing.is_empty() {
+    nothing_yet
+  } else if @last != :promise {
+    too_late
+  } else {
+    _ = @standing.pop()
+    @shown = shown_after(@seed, @standing)
+    @is_used = true
+    taken_back
+  }
+
+  [.., question] = @shown.lines() else panic("a question was asked")
+  "{reply}\n\n{question}\n"
+}
+
+// Any other line gets the reply that it would in a week of just the lines that stand.
+fn Model.enter(edit self, line: Text) -> Text {
+  whole = shown_after(@seed, @standing + [line])
+  reply = whole.strip_prefix(@shown) else panic("a seed replays its week")
+  given = if reply.contains("\n== ") {
+    Given.release
+  } else if reply.contains("\n  You: ") {
+    :promise
+  } else if reply.words().get(1) is some("agrees" | "refuses." | "refuses,") {
+    :offer
+  } else {
+    return reply
+  }
+
+  @standing.push(line)
+  @shown = whole
+  @last = given
+  reply
+}
+
+// Many of these are offers, since most offers are turned away.
+fn any_line(edit rng: random.Rng) -> Text {
+  hour = rng.between(1, 7)
+  rival = ["Wood", "Meadow", "Fire", "Honeypot"][rng.below(4)]
+  match rng.below(14) {
+    0..=2 => "{rng.between(1, 70)} at {hour}"
+    3..=8 => "ask {rival} at {hour}"
+    9..=10 => "keep"
+    11 => "home"
+    12 => "pact"
+    else => if rng.chance(0.5) { "help" } else { "trust" }
+  }
+}
+
+test "whatever is typed, the week goes on as if just the lines that stand had been" with scenarios {
+  set_time_limit(120s)
+  var outcomes = Set<(Text, Given?)>()
+  with_tool(
+    () => for seed in 0..25 {
+      var model = Model { seed, shown: shown_after(seed, []) }
+      var rng = random.new(seed)
+      var typed = List<Text>()
+      var expected = copy model.shown
+      while not expected.contains("== The week is over") {
+        if rng.chance(if model.last == :offer { 0.5 } else { 0.08 }) {
+          typed.push("undo")
+          reply = model.undo()
+          outcomes.add((reply.cut('\n').0, model.last))
+          expected.add(reply)
+        } else {
+          line = any_line(edit rng)
+          typed.push(line)
+          expected.add(model.enter(line))
+        }
+      }
+
+      expect shown_after(seed, typed) == expected
+    }
+  )
+
+  expect outcomes.has((nothing_yet, none)) and outcomes.has((taken_back, :promise))
+  expect outcomes.has((too_late, :offer)) and outcomes.has((too_late, :release))
+  expect Given.all.all(last => outcomes.has((used_up, last)))
 }
