@@ -20,6 +20,17 @@ Each day you answer two questions, with a line for each. The hours are 1pm to 6p
 
 At either one, `help` prints the rules, `trust` shows who trusts whom, and `quit` leaves.
 
+### Taking back a slip
+
+Once a week, `undo` takes back your last answer and asks its question again. If you promised `6 at 1`
+and meant `60 at 1`, type `undo` at the release question. The colonies that speak after you reply
+afresh to your new promise, and nobody holds the first against you. `help`, `trust` and lines that
+were turned away don't count as answers.
+
+It's too late once a rival has agreed to your offer or refused it. A release always stands too,
+since the evening has shown you the rivals' by the next question. An `undo` that's turned away isn't
+used up.
+
 ### Secret pacts
 
 Once you've promised a flight, you may make one offer a day to a rival that told you its hour. At

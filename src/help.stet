@@ -50,9 +50,16 @@ pub const rules = """
            any loss with the partner that day.
   RECORD   In the Word column, + is a flight as promised, . is a day at home
            and X is a broken word. Pacts don't show there.
+  UNDO     Once a week, "undo" takes back the promise that you've just made.
+           You promise again, those who speak after you reply afresh, and
+           nobody holds the first against you. It's too late once a rival has
+           agreed to your offer or refused it. A release always stands, since
+           the evening shows you what the others did. An undo that's turned
+           away isn't used up.
 
   To promise:  40 at 3   all at 3   home
   To offer:    ask Fire at 3   (when you're asked what you release)
   To release:  keep   pact   home   40 at 4   30 at 3, rest at 4
+  To go back:  undo   (when you're asked what you release)
   Any time:    help   trust   quit
   """

@@ -46,6 +46,12 @@ test "a release stands once the evening has shown the rivals', and trying costs 
   })
 }
 
+test "the help explains undo" with scenarios {
+  with_tool(() => {
+    expect printed(1, "help\n").contains(`UNDO     Once a week, "undo" takes back`)
+  })
+}
+
 // A line that has one of these shows what became of something that the player typed.
 const topics: List<Text> = [
   "You:", "You take", "your undo", "to take", "You have only", "The hours are", "didn't follow",
