@@ -39,3 +39,10 @@ done
 { week home keep | head -n 12; echo '300 at 1'; printf ask; head -c 1000000 /dev/zero | tr '\0' ' '; printf 'Wood at 2\nkeep\n'; } > moves
 check_week 1
 grep -Eq '^Wood (agrees|refuses)' out
+
+# The whole brood's promise, taken back by an undo with a megabyte of spaces before it.
+{ week home keep | head -n 12; echo '300 at 1'; head -c 1000000 /dev/zero | tr '\0' ' '; printf 'undo\n300 at 2\nundo\nkeep\n'; } > moves
+check_week 1
+grep -q '^You take that back' out
+grep -q '^You have used your undo' out
+grep -q 'You  *300 at 2pm' out
