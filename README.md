@@ -63,9 +63,14 @@ and the Word column, judge only the public promise.
   tested.
 - **Nests.** Survivors found nests only if another colony had survivors in the air within an hour of
   theirs, and then exactly as many as `help` says.
-- **Your choices.** A day is played only after you've answered both questions, once, and with the
-  promise, offer and releases that were read from your lines. At most one offer a day is answered.
-  Reading those lines is only tested.
+- **Your choices.** A day is played once, only after you've answered both questions, and with the
+  promise, offer and releases that were last read from your lines. At most one offer a day is
+  answered. Reading those lines is only tested.
+- **Undo.** At most one promise a week is taken back, and never once a rival has answered that day's
+  offer. Nothing else uses up your undo, and it's turned away for just the three reasons in
+  NOTES.md, in that order. Each day is played from the game that the day before left, so a promise
+  that you took back leaves no trace in it, and no day is played again once its releases have been
+  shown. Recognizing `undo`, and asking again, are only tested.
 - **Secret releases.** The rivals' releases depend on nobody else's releases that day, including
   yours. The seed and the day settle the weather and the lots, whatever anyone chooses. The code that
   picks the rivals' releases or draws the weather is never called until you've chosen.
@@ -112,6 +117,8 @@ never stops with a panic, either.
   forecasts, meetings, afternoons and verdicts are compared with the days that were played. That
   includes showing no release before you've chosen, and no whispered hour before the evening. In a
   hundred more, with offers, so are the answers, the news of each pact and the standings.
+- What's printed around an undo. In 25 weeks of random lines, the whole output is compared with that
+  of weeks in which the answer that was taken back was never given.
 - That the screens fit in 78 columns, that "without blame" means no loss of trust, and that the
   warning after it names just those whom your flight would annoy. Both are about the public promise,
   and a pact that you make afterward can change them.

@@ -47,6 +47,15 @@ pub fn parse_promise(
   is_undo_used: Bool = false,
 ) -> Promise {
   claim if succeeds { result.plan().sum() <= ready }
+  claim if is_undo(line) {
+    if is_undo_used {
+      fails Mistake.undo_used
+    } else if today == 0 {
+      fails Mistake.nothing_to_undo
+    } else {
+      fails Mistake.too_late_to_undo
+    }
+  }
 
   if is_undo(line) {
     if is_undo_used { fail Mistake.undo_used }
@@ -82,7 +91,17 @@ pub fn parse_move(
     match result {
       :release(plan) => plan.sum() <= ready
       :offer(pact) => answer is none and can_ask(words, pact.partner)
-      :undo => answer is none and not is_undo_used
+      :undo => is_undo(line) and answer is none and not is_undo_used
+    }
+  }
+
+  claim if is_undo(line) {
+    if is_undo_used {
+      fails Mistake.undo_used
+    } else if answer is not none {
+      fails Mistake.too_late_to_undo
+    } else {
+      succeeds and result is :undo
     }
   }
 

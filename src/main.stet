@@ -77,10 +77,12 @@ fn ask_promise(game: Game, earlier: [Call], is_undo_used: Bool) -> Promise {
     last commands.parse_promise returned parsed and parsed == result
   }
 
-  claim before commands.parse_promise(line, ready, _, _) {
+  claim before commands.parse_promise(line, ready, day, was_used) {
     last io.read_stdin_line returned some(typed)
       and line == typed.utf8_lossy()
       and ready == game.ledger.ready(player)
+      and day == game.ledger.days_done
+      and was_used == is_undo_used
   }
 
   ready = game.ledger.ready(player)
@@ -97,15 +99,17 @@ fn ask_releases(game: Game, promise: Promise, is_undo_used: Bool) -> (Plan, Pact
   claim if succeeds {
     match result {
       some((plan, _)) => last commands.parse_move returned :release(parsed) and parsed == plan
-      none => last commands.parse_move returned :undo
+      none => last commands.parse_move returned :undo and not is_undo_used
     }
   }
 
-  claim before commands.parse_move(line, ready, said, _, _) {
+  claim before commands.parse_move(line, ready, said, answered, was_used) {
     last io.read_stdin_line returned some(typed)
       and line == typed.utf8_lossy()
       and ready == game.ledger.ready(player)
       and said[player].promise == promise
+      and (answered is none) == (Game.answer.calls.size == 0)
+      and was_used == is_undo_used
   }
 
   // At most one offer is answered. It's the one that was typed, and the one that's returned.
@@ -145,6 +149,12 @@ fn ask_releases(game: Game, promise: Promise, is_undo_used: Bool) -> (Plan, Pact
   }
 }
 
+// The game doesn't change until the day is played, so there's nothing to put back.
+fn take_back(edit is_undo_used: Bool) {
+  is_undo_used = true
+  Console.print("You take that back.")
+}
+
 // Asks the day's two questions. Returns the promise, the releases and any offer.
 fn ask_choices(game: Game, edit is_undo_used: Bool) -> (Promise, Plan, Pact?) {
   claim if succeeds {
@@ -157,16 +167,24 @@ fn ask_choices(game: Game, edit is_undo_used: Bool) -> (Promise, Plan, Pact?) {
 
   claim Game.answer.calls.size <= 1
 
+  // The promise is asked for again only after an undo, and never once a rival has heard an offer.
+  claim before ask_promise(_, _, _) { ask_promise.calls.size == take_back.calls.size }
+  claim before take_back(_) { last ask_releases returned none and Game.answer never called }
+
+  // An undo is had only if it's unused, and nothing else uses it up.
+  claim take_back.calls.size <= if old is_undo_used { 0 } else { 1 }
+  claim is_undo_used == (old is_undo_used or take_back called)
+
   earlier = open_meeting(game)
   loop {
+    invariant take_back.calls.size == if is_undo_used and not old is_undo_used { 1 } else { 0 }
+
     promise = ask_promise(game, earlier, is_undo_used)
     if ask_releases(game, promise, is_undo_used) is some((plan, offer)) {
       return (promise, plan, offer)
     }
 
-    // The game doesn't change until the day is played, so there's nothing to put back.
-    is_undo_used = true
-    Console.print("You take that back.")
+    take_back(edit is_undo_used)
   }
 }
 
@@ -178,6 +196,21 @@ fn play_week(seed: u64) {
       and chosen == (played_promise, played_plan, played_offer)
   }
 
+  // Each day starts from the game that the last one left, so a promise that was taken back leaves
+  // no trace, and no day is played again once its releases have been shown.
+  claim before Game.play_day(morning, _, _, _) {
+    morning.ledger.days_done == Game.play_day.calls.size
+      and if Game.play_day called {
+        last Game.play_day(evening, _, _, _) returned _ and evening == morning
+      } else {
+        morning == Game.new(seed)
+      }
+  }
+
+  // There is one undo a week.
+  claim take_back.calls.size <= 1
+  claim before ask_choices(_, was_used) { was_used == (take_back called) }
+
   // The evening shows the day that was just played.
   claim before evening_screen.dusk(shown, _, _) {
     last Game.play_day returned played and played == shown
@@ -185,6 +218,8 @@ fn play_week(seed: u64) {
 
   var game = Game.new(seed), past = List<Report>(), is_undo_used = false
   while not game.ledger.is_over() {
+    invariant take_back.calls.size == if is_undo_used { 1 } else { 0 }
+
     show(morning_screen.dawn(game, past))
     (promise, plan, offer) = ask_choices(game, edit is_undo_used)
     morning_trust = game.trust
