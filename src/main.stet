@@ -219,6 +219,7 @@ fn play_week(seed: u64) {
   var game = Game.new(seed), past = List<Report>(), is_undo_used = false
   while not game.ledger.is_over() {
     invariant take_back.calls.size == if is_undo_used { 1 } else { 0 }
+    invariant Game.play_day.calls.size == ask_choices.calls.size
 
     show(morning_screen.dawn(game, past))
     (promise, plan, offer) = ask_choices(game, edit is_undo_used)
