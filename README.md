@@ -58,50 +58,46 @@ and the Word column, judge only the public promise.
 - **Birds.** Hour by hour, they eat until they're full, and never more than their appetite. Rain
   grounds every flight from the hour that it sets in.
 - **Losses.** Each is less than one ant from the colony's exact share. The largest fractions are
-  rounded up, and lots break ties. No two lots are equal, a colony's seat makes no difference, and
+  rounded up, and lots break ties. No two lots are equal, the rule treats every colony alike, and
   the smaller of two flights in an hour never loses more. That the lots are drawn fairly is only
   tested.
 - **Nests.** Survivors found nests only if another colony had survivors in the air within an hour of
-  theirs, and then exactly as many as `help` says.
-- **Your choices.** A day is played once, only after you've answered both questions, and with the
-  promise, offer and releases that were last read from your lines. At most one offer a day is
-  answered. Reading those lines is only tested.
-- **Undo.** At most one promise a week is taken back, and never once a rival has answered that day's
-  offer. Nothing else uses up your undo, and it's turned away for just the three reasons in
-  NOTES.md, in that order. Each day is played from the game that the day before left, so a promise
-  that you took back leaves no trace in it, and no day is played again once its releases have been
-  shown. Recognizing `undo`, and asking again, are only tested.
-- **Secret releases.** The rivals' releases depend on nobody else's releases that day, including
-  yours. The seed and the day settle the weather and the lots, whatever anyone chooses. The code that
-  picks the rivals' releases or draws the weather is never called until you've chosen.
-- **Whispers.** A rival promises from what was said before its turn, and doesn't look at the weather
-  that will come. It gets each announcement as it would hear it, and moving an hour that was kept
-  from it changes neither its promise nor its releases. An hour is kept from just those outside the
-  speaker's circle whom it shuns, or from whom a call that it joins was kept. Who is shunned is only
-  tested.
-- **Circles.** No colony is in two. Everyone in your circle hears your hour, and you hear theirs,
-  and the same goes for the rivals. Who is in a circle is only tested.
+  theirs, and then as many as `help` says, rounded down for each hour.
+- **Your choices.** Each day is played once, after you've answered both questions, with your final
+  promise, offer and releases. At most one offer a day is answered.
+- **Undo.** You can take back one promise a week, until you release or a rival answers that day's
+  offer. Nothing else uses up your undo. A promise that you took back leaves no trace in the game,
+  and no day is played again once its releases have been shown.
+- **Secret releases.** A rival's releases depend on nobody else's that day, including yours. The seed
+  and the day settle the weather and the lots, whatever anyone chooses. Neither the rivals' releases
+  nor the weather is worked out until you've chosen, so no promise or answer looks ahead at them.
+- **Whispers.** A colony keeps its hour from those whom it shuns. If it joins a whispered hour, it
+  keeps that secret too. It hides its hour from nobody else, and never from its own circle. A rival
+  chooses its promise from what it heard before its turn.
+- **Hidden hours.** A rival's promise and releases don't depend on an hour that was kept from it.
+  Whether you can ask it, and its answer, don't depend on an hour that was kept from either of you.
+  Both assume that the rest of the meeting stays the same, including who hears each hour. A colony
+  that did hear the hour may speak differently because of it, and that can sway the others.
+- **Circles.** No colony is in two. Every member of a circle hears every other member's hour.
 - **Your word.** A promise or a pact counts as kept just when `help` says so. Doing just what you
-  promised always keeps the promise, and standing up a colony that promised the same hour never
-  does.
-- **Offers.** The three rivals that you didn't ask release just what they would have without your
-  offer, and so do one that refused and the sly one. Any other that agreed releases exactly as
-  agreed. Every rival agrees to its own hour, and just the steady one tells of a plot, which it
-  never joins. Whether the others join one is only tested.
-- **Answers.** No answer looks at the weather that will come. Moving an hour that was kept from you,
-  or from the rival, changes neither whether you can ask it nor its answer, so long as each hour is
-  still kept from the same colonies.
-- **Trust.** It moves each evening by exactly the amounts in `help`. Keeping a pact never costs any
-  with the partner, and breaking one never earns any. Breaking your public word never earns any
-  either. Keeping it costs none, except with the partner of a pact that you broke, or if you
-  released ants after naming the hour after one that you'd heard, or after the steady rival refused
-  your plot. A colony that stays home without breaking its word never loses trust, and wears each
-  grudge down by 1. To its partner, a pact is its word too.
-- **Winning.** The winners are exactly the colonies with the most nests, and the verdict is handed
-  those colonies and their score. Its wording is only tested.
+  promised always keeps the promise. Releasing nothing at your hour always breaks it, if another
+  colony promised that hour too.
+- **Offers.** Every rival agrees to its own hour. The steady one refuses every plot, and is the only
+  one that tells. A rival that agreed releases exactly as agreed, unless it's the sly one. All the
+  others release just what they would have without your offer.
+- **Trust.** It moves each evening by the amounts in `help`, with one difference. A broken word costs
+  5 with every colony that released ants at your promised hour, even if you didn't stand it up
+  (see REVIEWS.md). Also:
+  - Breaking your public word never earns trust.
+  - Keeping a pact never costs trust with the partner, and breaking one never earns any.
+  - Keeping your public word costs trust only if you break a pact, or release ants after naming the
+    hour after one that you'd heard, or release ants after the steady rival refused your plot.
+  - Staying home without breaking your word or a pact costs nothing, and wears each grudge down by 1.
+- **Winning.** The winners are exactly the colonies with the most nests.
 
-The proofs stop at the screen: none is about the text that's printed. They don't show that the game
-never stops with a panic, either.
+No proof covers how your lines are read, including the word `undo`, or the text that's printed. Nor
+do they cover who is in a circle, whom a colony shuns, or which plots the eager, sly and wary rivals
+join. All of that is only tested. They don't show that the game never stops with a panic, either.
 
 ## What's only tested
 
