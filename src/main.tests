@@ -107,6 +107,27 @@ test "a bad seed is refused" with scenarios {
   })
 }
 
+test "a broken word lets down only those who were stood up or flown behind" with scenarios {
+  (releases, complaint, opinion) = each(
+    ("20 at 2, 10 at 6", "You broke your word.", -2),
+    ("15 at 2, 10 at 6", "You broke your word.", -2),
+    ("14 at 2", "You broke your word, and let down Meadow and Honeypot.", -5),
+    ("15 at 2, rest at 3", "You broke your word, and let down Meadow and Honeypot.", -5),
+  )
+  with_tool(() => {
+    shown = run_command("--seed 5", input: "20 at 2\n{releases}\ntrust\nquit\n").stdout
+    expect shown.contains(
+      "\n{complaint}\nYou have lost the trust of Wood, Meadow, Fire and Honeypot.\n"
+    )
+    expect shown.contains("""
+        Wood        -2     .       1     0         1
+        Meadow      {opinion}     0       .     0         2
+        Fire        -2     0       1     .         1
+        Honeypot    {opinion}     0       2     0         .
+      """)
+  })
+}
+
 test "a player who names the next hour is warned, and blamed for flying, even if it's rained off"
     with scenarios {
   (seed, hour, annoyed) =
