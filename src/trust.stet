@@ -3,7 +3,7 @@ import ./basics {
   Colony, Plan, Plans, colonies, colony_count, hour_count, hours, per_colony, player,
 }
 import ./pacts { Answer, Faith, faith, informer }
-import ./promises { Words, kept_word }
+import ./promises { Promise, Words, kept_word }
 
 pub const highest_level = 5
 
@@ -37,6 +37,13 @@ pub table Conduct | change: Int {
 
 pub fn conduct(words: Words, plans: Plans, observer: Colony, subject: Colony) -> Conduct {
   claim (result is :lied | :let_us_down) == not kept_word(words, subject, plans[subject])
+
+  // The evening's "let down" comes from here.
+  claim if result is :lied | :let_us_down {
+    (result is :let_us_down)
+      == (stood_up(words[subject].promise, plans[subject], plans[observer])
+        or flew_behind(plans[subject], plans[observer]))
+  }
 
   promised_hour = words[subject].promise.hour()
   were_we_there = promised_hour is some(at) and plans[observer][at] > 0
@@ -102,6 +109,15 @@ spec fn named_next_hour(words: Words, leader: Colony, follower: Colony) -> Bool 
     and not words[leader].hidden_from[follower]
 }
 
+// We released ants at their promised hour, and they gave it under three quarters of their number.
+spec fn stood_up(promise: Promise, theirs: Plan, ours: Plan) -> Bool {
+  promise is :fly(promised, hour) and ours[hour] > 0 and 100 * theirs[hour] < 75 * promised
+}
+
+spec fn flew_behind(theirs: Plan, ours: Plan) -> Bool {
+  any hour in 1..hour_count { theirs[hour] > 0 and ours[hour - 1] > 0 }
+}
+
 // The rule under TRUST in the game's help, before the limits of -5 and 5.
 spec fn change_due(
   was: Level,
@@ -114,9 +130,7 @@ spec fn change_due(
   theirs = plans[subject]
   promise = words[subject].promise
   if not kept_word(words, subject, theirs) {
-    stood_us_up = promise is :fly(_, hour) and ours[hour] > 0
-    flew_behind = any hour in 1..hour_count { theirs[hour] > 0 and ours[hour - 1] > 0 }
-    return if stood_us_up or flew_behind { -5 } else { -2 }
+    return if stood_up(promise, theirs, ours) or flew_behind(theirs, ours) { -5 } else { -2 }
   }
 
   if theirs.sum() > 0 and named_next_hour(words, observer, subject) { return -4 }
@@ -157,6 +171,22 @@ pub fn Trust.after(self, words: Words, plans: Plans, answer: Answer? = none) -> 
               and (named_next_hour(words, observer, subject) or was_told_on))
           :no_pact | :broken => now < was or now == -highest_level
         }
+      }
+    }
+  }
+
+  // A colony that brought all that it promised, and flew behind none of our ants, did us no harm.
+  // Whatever else it released, its word costs no more with us than with those who stayed home.
+  claim every observer in 0..colony_count {
+    every subject in 0..colony_count {
+      if not kept_word(words, subject, plans[subject])
+          and (every hour in 0..hour_count {
+            plans[subject][hour] >= words[subject].promise.plan()[hour]
+          })
+          and not flew_behind(plans[subject], plans[observer])
+          and faith(answer, words, plans, observer, subject) is not :broken {
+        for_plot = if subject == player and informer(answer, plans) is not none { 2 } else { 0 }
+        result.levels[observer][subject] >= @levels[observer][subject] - 2 - for_plot
       }
     }
   }
