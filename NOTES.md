@@ -27,7 +27,9 @@
 12. Keeping a pact never costs trust with the partner, and breaking one never earns any.
 13. After an undo, the week goes on exactly as if I had never given the answer that I took back,
     except that my undo is used.
-14. A week without `undo` plays just as it did before there was one, apart from `help`.
+14. Having an `undo` changes nothing in a week that doesn't use it.
+15. A broken word costs me 5 only with those whom I stood up or flew an hour behind, or with a
+    partner whose pact I broke.
 
 ## Other rules
 The game's `help` (src/help.stet) gives the numbers for hatching, birds, nests, weather, promises,

@@ -85,10 +85,10 @@ and the Word column, judge only the public promise.
 - **Offers.** Every rival agrees to its own hour. The steady one refuses every plot, and is the only
   one that tells. A rival that agreed releases exactly as agreed, unless it's the sly one. All the
   others release just what they would have without your offer.
-- **Trust.** It moves each evening by the amounts in `help`, with one difference. A broken word costs
-  5 with every colony that released ants at your promised hour, even if you didn't stand it up
-  (see REVIEWS.md). Also:
+- **Trust.** It moves each evening by the amounts in `help`. Also:
   - Breaking your public word never earns trust.
+  - A broken word costs 5 only with those whom you stood up or flew an hour behind, or with a partner
+    whose pact you broke.
   - Keeping a pact never costs trust with the partner, and breaking one never earns any.
   - Keeping your public word costs trust only if you break a pact, or release ants after naming the
     hour after one that you'd heard, or release ants after the steady rival refused your plot.

@@ -26,7 +26,9 @@ pub const rules = """
            If nobody else promised your hour, you may stay home instead.
   TRUST    It runs from -5 to 5. A kept flight of 20 or more earns 1, or 2 from
            those who flew in that hour. A broken word costs 2, or 5 with those
-           you stood up or flew an hour behind. A quiet, honest day wears a
+           you stood up or flew an hour behind. You stood up those who released
+           ants at your promised hour, if you gave that hour less than three
+           quarters of the number you promised. A quiet, honest day wears a
            grudge down by 1. But if you name the hour after one that you've
            heard, even in a whisper, a kept flight of any size costs 4 with
            those you heard, even if it's rained off. Staying home costs nothing

@@ -5,6 +5,10 @@ import ./page { expect_fits }
 
 fn with_tool(scene: fn()) { scenarios.run(main, autostart: false, scene) }
 
+fn expect_help_says(sentence: Str) {
+  expect help.rules.words().list().join(" ").contains(sentence)
+}
+
 const bold_week = "all at 2\nkeep\n".repeat(day_count)
 
 test "a whole week ends with a verdict, and the seed that it names replays it" with scenarios {
@@ -126,6 +130,12 @@ test "a broken word lets down only those who were stood up or flown behind" with
         Honeypot    {opinion}     0       2     0         .
       """)
   })
+}
+
+test "the help says what standing up means" {
+  expect_help_says(
+    "You stood up those who released ants at your promised hour, if you gave that hour less than three quarters of the number you promised."
+  )
 }
 
 test "a player who names the next hour is warned, and blamed for flying, even if it's rained off"

@@ -45,17 +45,18 @@ pub fn conduct(words: Words, plans: Plans, observer: Colony, subject: Colony) ->
         or flew_behind(plans[subject], plans[observer]))
   }
 
-  promised_hour = words[subject].promise.hour()
-  were_we_there = promised_hour is some(at) and plans[observer][at] > 0
+  promise = words[subject].promise
+  were_we_there = promise.hour() is some(at) and plans[observer][at] > 0
   if not kept_word(words, subject, plans[subject]) {
-    return if were_we_there or follows(plans[observer], plans[subject]) {
+    fell_short = promise is :fly(ants, at) and 4 * plans[subject][at] < 3 * ants
+    return if (were_we_there and fell_short) or follows(plans[observer], plans[subject]) {
       :let_us_down
     } else {
       :lied
     }
   }
 
-  hour = promised_hour else return :stayed_out
+  hour = promise.hour() else return :stayed_out
   if plans[subject][hour] > 0 and is_hanging_back(words, observer, subject) { return :hung_back }
   if plans[subject][hour] < serious_flight { return :stayed_out }
   if were_we_there { :flew_beside } else { :flew_apart }
