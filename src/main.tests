@@ -155,6 +155,43 @@ test "a player who names the next hour is warned, and blamed for flying, even if
   })
 }
 
+test "a player who names the next hour is warned when others promised it too" with scenarios {
+  (seed, input, annoyed, example) = each(
+    (127, "60 at 5\nkeep\nquit\n", "Honeypot", "Wood at 5"),
+    (118, "60 at 5\nkeep\n40 at 5\nkeep\nquit\n", "Wood", "Wood at 4"),
+  )
+  with_tool(() => {
+    shown = run_command("--seed {seed}", input: input).stdout
+    expect shown.contains("""
+      of ours fly at 5pm."
+      Flying at 5pm will annoy {annoyed}.
+      You may offer a secret pact, such as "ask {example}".
+      """)
+    expect shown.contains("You hung back an hour, which annoyed {annoyed}.")
+  })
+}
+
+test "after a whisper the warning says nothing of staying home, and an undo leaves it behind"
+    with scenarios {
+  with_tool(() => {
+    input = "40 at 2\nkeep\n20 at 4\nundo\n20 at 3\nkeep\nquit\n"
+    shown = run_command("--seed 219", input: input).stdout
+    tuesday = shown.cut_text("== Tuesday").1 else panic("Monday was played")
+    expect tuesday.contains("""
+        You:      "20 of ours fly at 4pm."
+                  You keep the hour from Wood and Honeypot.
+        Fire:     "We stay home today."
+      Flying at 4pm will annoy Meadow.
+      You may offer a secret pact, such as "ask Meadow at 3".
+      """)
+
+    // Wood whispered 2pm, so 3pm is an hour behind it, but the player never heard that.
+    expect tuesday.contains(`Wood:     "40 of ours fly." The hour is whispered, and not to you.`)
+    expect tuesday.contains("  Wood      40 at 2pm") and tuesday.contains("  You       20 at 3pm")
+    expect tuesday.count("annoy") == 1
+  })
+}
+
 test "a player who names the next hour and then stays home isn't blamed" with scenarios {
   with_tool(() => {
     shown = run_command("--seed 33", input: "40 at 2\nhome\ntrust\nquit\n").stdout
