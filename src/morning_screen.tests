@@ -1,7 +1,8 @@
+import random
 import ./basics { day_count, hour_count }
 import ./game { Game }
 import ./page { expect_fits }
-import ./promises { Word }
+import ./promises { Promised, Word }
 import ./rivals { Call }
 
 test "a whisper is shown without its hour" {
@@ -84,6 +85,43 @@ test "an excused player stays home without blame, and is warned of just those wh
 
     _ = game.play_day(:stay_home, [if does_lie { 1 } else { 0 }, 0, 0, 0, 0, 0])
   }
+}
+
+// Tries a kept flight at every hour of every day. The player then lies on some days, so that there
+// are grudges and whispers too.
+test "every meeting warns of just those whose trust a kept flight would cost" {
+  set_time_limit(120s)
+  var alone = 0, in_company = 0, after_whisper = 0
+  for seed in 0..200 {
+    var game = Game.new(u64(seed)), rng = random.new(seed)
+    while not game.ledger.is_over() {
+      for hour in hours {
+        promise = Promise.fly(Promised(rng.between(1, game.ledger.ready(player))), hour)
+        warning = replies(game, promise).lines().first_where(line => line.contains("annoy")) else ""
+
+        var flew = copy game
+        words = flew.play_day(promise, promise.plan()).words
+        for rival in colonies[1..] {
+          was = game.trust.levels[rival][player]
+          now = flew.trust.levels[rival][player]
+          expect warning.contains(name(rival)) == (now < was or now == -5)
+        }
+
+        if warning.is_empty() { continue }
+        if words.any(word => word.heard_by(player) is :whisper(_)) {
+          after_whisper += 1
+        } else if words[1..].any(word => word.promise.hour() == hour) {
+          in_company += 1
+        } else {
+          alone += 1
+        }
+      }
+
+      _ = game.play_day(:stay_home, [if rng.chance(0.3) { 1 } else { 0 }, 0, 0, 0, 0, 0])
+    }
+  }
+
+  expect alone >= 50 and in_company >= 50 and after_whisper >= 50
 }
 
 test "the example promise joins an hour that was called" {

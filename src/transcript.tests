@@ -266,12 +266,14 @@ fn meeting_lines(words: Words, ready: Int) -> List<Text> {
 
   hour = mine.promise.hour() else return lines
   fliers = colonies[1..].filter(rival => words[rival].promise is :fly(_, _))
+  leaders = leaders_of(words, player)
   if fliers.all(rival => hour_heard(words, rival) is some(theirs) and theirs != hour) {
     lines.push("Nobody else promised {hour + 1}pm, so you may stay home without blame.")
-    leaders = leaders_of(words, player)
     if not leaders.is_empty() {
       lines.push("But flying at {hour + 1}pm will annoy {listed(leaders)}.")
     }
+  } else if not leaders.is_empty() {
+    lines.push("Flying at {hour + 1}pm will annoy {listed(leaders)}.")
   }
 
   for rival in fliers {
