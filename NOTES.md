@@ -30,6 +30,8 @@
 14. Having an `undo` changes nothing in a week that doesn't use it.
 15. A broken word costs me 5 only with those whom I stood up or flew an hour behind, or with a
     partner whose pact I broke.
+16. I never lose trust for hanging back unless that morning's meeting warned me, and no warning
+    gives away an hour that was kept from me.
 
 ## Other rules
 The game's `help` (src/help.stet) gives the numbers for hatching, birds, nests, weather, promises,
@@ -45,9 +47,11 @@ trust, circles, pacts and undo. Besides those:
   to come last.
 - Ants that are too young to fly, held back or rained off all count as waiting.
 - Every release is revealed in the evening, and judged, even if it was rained off.
-- When the meeting says that I may stay home, it names any colony that my flight would annoy.
-- If an hour was whispered away from me, the meeting says neither that I may stay home nor whom
-  flying would annoy. Staying home is still blameless if nobody promised my hour.
+- Whenever I promise the hour after one that I heard before my turn, the meeting names each colony
+  that my flight would annoy. That comes after the last reply and any word that I may stay home, and
+  before the example of an offer.
+- If an hour was whispered away from me, the meeting doesn't say that I may stay home. Staying home
+  is still blameless if nobody promised my hour.
 - A broken word costs its 2 or 5 in place of the 4 for hanging back, and not on top of it.
 - A colony in no circle also keeps its hour from those whom it distrusts.
 - A whisper hides the hour but not the number. It stays a whisper to me even if a member of my

@@ -115,9 +115,10 @@ join. All of that is only tested. They don't show that the game never stops with
   hundred more, with offers, so are the answers, the news of each pact and the standings.
 - What's printed around an undo. In 25 weeks of random lines, the whole output is compared with that
   of weeks in which the answer that was taken back was never given.
-- That the screens fit in 78 columns, that "without blame" means no loss of trust, and that the
-  warning after it names just those whom your flight would annoy. Both are about the public promise,
-  and a pact that you make afterward can change them.
+- That "without blame" means no loss of trust, and that every meeting warns you of just those whom
+  your flight would annoy. Both are about the public promise, and a pact that you make afterward can
+  change them.
+- That the screens fit in 78 columns.
 
 Number ranges that aren't proved are checked as the game runs. So is that the week isn't over, that
 your releases fit your ready ants and that your offer was allowed, each time that a day is played.

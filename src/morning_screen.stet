@@ -140,11 +140,7 @@ pub fn replies(game: Game, promise: Promise) -> Text {
   }
 
   for call in calls[word.turn..] { lines.push(announcement(call)) }
-
-  // A whisper might have named the same hour, and saying whether it did would give that away.
-  if promise is :fly(_, hour) and not calls.any(call => may_be_at(call.heard, hour)) {
-    lines.push(excuse(words, hour))
-  }
+  lines += advice(words)
 
   if colonies[1..].first_where(rival => can_ask(words, rival)) is some(first)
       and words[first].heard_by(player) is :fly(_, hour) {
@@ -154,12 +150,24 @@ pub fn replies(game: Game, promise: Promise) -> Text {
   lines.join("\n")
 }
 
-// The player may call off the flight, and is told who would mind if it went ahead.
-fn excuse(words: Words, hour: Hour) -> Text {
-  excused = "Nobody else promised {clock(hour)}, so you may stay home without blame."
+// Whether the player may call off its flight, and who would mind if it went ahead.
+fn advice(words: Words) -> List<Text> {
+  hour = words[player].promise.hour() else return []
+  var lines = List<Text>()
+
+  // A whisper might have named the same hour, and saying whether it did would give that away.
+  is_excused = not colonies[1..].any(rival => may_be_at(words[rival].heard_by(player), hour))
+  if is_excused {
+    lines.push("Nobody else promised {clock(hour)}, so you may stay home without blame.")
+  }
+
   annoyed = colonies.filter(rival => is_hanging_back(words, rival, player))
-  if annoyed.is_empty() { return excused }
-  "{excused}\nBut flying at {clock(hour)} will annoy {names(annoyed)}."
+  if not annoyed.is_empty() {
+    flying = if is_excused { "But flying" } else { "Flying" }
+    lines.push("{flying} at {clock(hour)} will annoy {names(annoyed)}.")
+  }
+
+  lines
 }
 
 fn may_be_at(heard: Heard, hour: Hour) -> Bool {

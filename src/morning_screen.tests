@@ -87,12 +87,12 @@ test "an excused player stays home without blame, and is warned of just those wh
   }
 }
 
-// Tries a kept flight at every hour of every day. The player then lies on some days, so that there
-// are grudges and whispers too.
+// Tries a kept flight at every hour of every day. The player then flies at any hour, or lies, so
+// that some rivals or all of them hold grudges and whisper.
 test "every meeting warns of just those whose trust a kept flight would cost" {
   set_time_limit(120s)
   var alone = 0, in_company = 0, after_whisper = 0
-  for seed in 0..200 {
+  for seed in 0..500 {
     var game = Game.new(u64(seed)), rng = random.new(seed)
     while not game.ledger.is_over() {
       for hour in hours {
@@ -117,7 +117,8 @@ test "every meeting warns of just those whose trust a kept flight would cost" {
         }
       }
 
-      _ = game.play_day(:stay_home, [if rng.chance(0.3) { 1 } else { 0 }, 0, 0, 0, 0, 0])
+      played = Promise.fly(20, Hour(rng.below(hour_count)))
+      _ = game.play_day(played, if rng.chance(0.85) { played.plan() } else { [1; hour_count] })
     }
   }
 
@@ -135,6 +136,7 @@ test "the trust table and the warning to one who hung back fit the screen" (trus
   open = [false; 5]
   var words: Words = [Word { promise: :fly(300, 0), turn: 0, hidden_from: open }; 5]
   words[player] = Word { promise: :fly(300, 1), turn: 4, hidden_from: open }
-  expect excuse(words, 1).contains("Wood, Meadow, Fire and Honeypot")
-  expect_fits(excuse(words, 1))
+  warning = advice(words).join("\n")
+  expect warning.contains("Wood, Meadow, Fire and Honeypot")
+  expect_fits(warning)
 }
