@@ -93,6 +93,10 @@ and the Word column, judge only the public promise.
   - Keeping your public word costs trust only if you break a pact, or release ants after naming the
     hour after one that you'd heard, or release ants after the steady rival refused your plot.
   - Staying home without breaking your word or a pact costs nothing, and wears each grudge down by 1.
+- **Warnings.** If you keep your word and any pact, and no plot of yours is told, you lose trust only
+  with rivals in the meeting's warning. Moving an hour that was kept from you changes neither that
+  warning nor the line about staying home, so long as what you hear stays the same. That the warning
+  reaches the screen, with those names and no others, is only tested.
 - **Winning.** The winners are exactly the colonies with the most nests.
 
 No proof covers how your lines are read, including the word `undo`, or the text that's printed. Nor

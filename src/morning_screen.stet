@@ -1,5 +1,7 @@
 // What the player sees before choosing: the standings, the forecast and the announcements.
-import ./basics { Ants, Colony, Hour, colonies, day_count, hours, player }
+import ./basics {
+  Ants, Colony, Hour, Plans, Rival, colonies, colony_count, day_count, hours, player,
+}
 import ./game { Game, Report }
 import ./pacts { Answer, can_ask }
 import ./promises { Heard, Promise, Words, kept_word }
@@ -152,6 +154,10 @@ pub fn replies(game: Game, promise: Promise) -> Text {
 
 // Whether the player may call off its flight, and who would mind if it went ahead.
 fn advice(words: Words) -> List<Text> {
+  claim if not annoyed_by_flight(words).is_empty() {
+    result.last() is some(line) and line.ends_with(" will annoy {names(annoyed_by_flight(words))}.")
+  }
+
   hour = words[player].promise.hour() else return []
   var lines = List<Text>()
 
@@ -161,13 +167,43 @@ fn advice(words: Words) -> List<Text> {
     lines.push("Nobody else promised {clock(hour)}, so you may stay home without blame.")
   }
 
-  annoyed = colonies.filter(rival => is_hanging_back(words, rival, player))
+  annoyed = annoyed_by_flight(words)
   if not annoyed.is_empty() {
     flying = if is_excused { "But flying" } else { "Flying" }
     lines.push("{flying} at {clock(hour)} will annoy {names(annoyed)}.")
   }
 
   lines
+}
+
+fn annoyed_by_flight(words: Words) -> List<Colony> {
+  colonies.filter(rival => is_hanging_back(words, rival, player))
+}
+
+// A player who keeps its word and any pact, and isn't told on, loses trust only with those rivals.
+pub proof fn no_loss_without_warning(
+  trust: Trust,
+  words: Words,
+  plans: Plans,
+  answer: Answer?,
+  rival: Rival,
+) {
+  require kept_word(words, player, plans[player]), pacts.informer(answer, plans) is none
+  require pacts.faith(answer, words, plans, rival, player) is not :broken
+  claim if trust.after(words, plans, answer).levels[rival][player] < trust.levels[rival][player] {
+    annoyed_by_flight(words).has(rival)
+  }
+}
+
+// Moving an hour that was kept from the player changes no word of that advice.
+pub proof fn whispers_do_not_sway_advice(one: Words, other: Words) {
+  require one[player].promise == other[player].promise
+  require every speaker in 0..colony_count {
+    one[speaker].heard_by(player) == other[speaker].heard_by(player)
+      and one[speaker].turn == other[speaker].turn
+  }
+
+  claim advice(one) == advice(other)
 }
 
 fn may_be_at(heard: Heard, hour: Hour) -> Bool {
