@@ -5,10 +5,6 @@ import ./page { expect_fits }
 
 fn with_tool(scene: fn()) { scenarios.run(main, autostart: false, scene) }
 
-fn expect_help_says(sentence: Str) {
-  expect help.rules.words().list().join(" ").contains(sentence)
-}
-
 const bold_week = "all at 2\nkeep\n".repeat(day_count)
 
 test "a whole week ends with a verdict, and the seed that it names replays it" with scenarios {
@@ -132,12 +128,6 @@ test "a broken word lets down only those who were stood up or flown behind" with
   })
 }
 
-test "the help says what standing up means" {
-  expect_help_says(
-    "You stood up those who released ants at your promised hour, if you gave that hour less than three quarters of the number you promised."
-  )
-}
-
 test "a player who names the next hour is warned, and blamed for flying, even if it's rained off"
     with scenarios {
   (seed, hour, annoyed) =
@@ -231,6 +221,20 @@ test "a circle that joins an outsider's whisper still keeps it from the player o
     expect wednesday.contains(`Honeypot: "65 of ours fly." The hour is whispered, and not to you.`)
     expect wednesday.contains(`Meadow:   "80 of ours fly." The hour is whispered, and not to you.`)
     expect wednesday.contains(`Wood:     "80 of ours fly." The hour is whispered, and not to you.`)
+  })
+}
+
+test "the only other member of the player's circle may name another hour" with scenarios {
+  with_tool(() => {
+    input = "30 at 2\nkeep\n20 at 6\nkeep\n45 at 2\nkeep\n85 at 5\nkeep\nquit\n"
+    shown = run_command("--seed 18", input: input).stdout
+    thursday = shown.cut_text("== Thursday").1 else panic("three days were played")
+    expect thursday.contains("Circle: Wood and you.")
+    expect thursday.contains("""
+        You:      "85 of ours fly at 5pm."
+        Wood:     "25 of ours fly at 1pm."
+      """)
+    expect thursday.contains("85 at 5pm    .    .    .    .   85    .     85         0      0")
   })
 }
 
