@@ -1,4 +1,8 @@
 // Holds what the help says against what the game does.
+import random
+import ./basics { Hour, colonies, hour_count }
+import ./game { Game }
+import ./promises { Promise }
 
 fn says(phrase: Str) -> Bool { rules.words().list().join(" ").contains(phrase) }
 
@@ -6,3 +10,31 @@ expect says("You stood up those who released ants at your promised hour, if you 
 expect says("if you gave that hour less than three quarters of the number you promised.")
 
 expect says("A member favors its circle's call, but may name another hour or stay home.")
+
+test "the help tells of every way in which a rival answers its circle's call" {
+  set_time_limit(120s)
+  var joined = 0, went_elsewhere = 0, stayed_home = 0
+  for seed in 0..300 {
+    var game = Game.new(u64(seed)), rng = random.new(seed)
+    while not game.ledger.is_over() {
+      trust = game.trust
+      promise = Promise.fly(20, Hour(rng.below(hour_count)))
+      words = game.play_day(promise, promise.plan()).words
+      for rival in colonies[1..] {
+        earlier = trust.circle_of(rival).filter(member => words[member].turn < words[rival].turn)
+        called = earlier.filter_map(member => words[member].promise.hour())
+        if called.is_empty() { continue }
+
+        match words[rival].promise {
+          :fly(_, hour) if called.has(hour) => joined += 1
+          :fly(_, _) => went_elsewhere += 1
+          :stay_home => stayed_home += 1
+        }
+      }
+    }
+  }
+
+  expect says("favors its circle's call") == (joined > went_elsewhere + stayed_home)
+  expect says("may name another hour") == (went_elsewhere > 0)
+  expect says("or stay home") == (stayed_home > 0)
+}
