@@ -20,6 +20,9 @@ Each day you answer two questions, with a line for each. The hours are 1pm to 6p
 
 At either one, `help` prints the rules, `trust` shows who trusts whom, and `quit` leaves.
 
+Colonies that trust each other at 3 or more form a circle. A member favors its circle's call, but may
+name another hour or stay home.
+
 ### Taking back a slip
 
 Once a week, `undo` takes back your last answer and asks its question again. If you promised `6 at 1`
@@ -108,9 +111,9 @@ join. All of that is only tested. They don't show that the game never stops with
 - That the lots, the order of speaking and the temperaments are drawn fairly, and that the forecasts
   are honest, and tell no more about the weather than they say.
 - Who is in a circle, and whom a colony shuns.
-- How the rivals behave, including that the steady one never lies, and that each decides on betrayal
-  by its own luck. Their answers to every possible offer in 100 weeks are compared with a plain
-  reckoning of the nests.
+- How the rivals behave, including that they favor their circle's call, that the steady one never
+  lies, and that each decides on betrayal by its own luck. Their answers to every possible offer in
+  100 weeks are compared with a plain reckoning of the nests.
 - The balance: each of six simple styles of play wins under half of 500 weeks. None makes offers.
 - Reading what you type.
 - What the screens say. A hundred weeks are played through the whole program, and its standings,

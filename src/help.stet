@@ -33,10 +33,11 @@ pub const rules = """
            heard, even in a whisper, a kept flight of any size costs 4 with
            those you heard, even if it's rained off. Staying home costs nothing
            unless it breaks your word.
-  CIRCLES  Colonies that trust each other at 3 or more form a circle, and follow
-           each other's calls. If one member distrusts you (below 0), the whole
-           circle keeps its hour from you. A colony that joins a whispered hour
-           keeps that secret too, but never from a member of its own circle.
+  CIRCLES  Colonies that trust each other at 3 or more form a circle.
+           A member favors its circle's call, but may name another hour or stay
+           home. If one member distrusts you (below 0), the whole circle keeps
+           its hour from you. A colony that joins a whispered hour keeps that
+           secret too, but never from a member of its own circle.
   PACTS    Once you've promised a flight, you may make one secret offer a day,
            to a rival that told you its hour: that you each release your
            promised number at the hour that you name. Every rival agrees to
