@@ -38,3 +38,5 @@ test "the help tells of every way in which a rival answers its circle's call" {
   expect says("may name another hour") == (went_elsewhere > 0)
   expect says("or stay home") == (stayed_home > 0)
 }
+
+expect says(`"rest" and "all" send every ready ant that's left, promised or not.`)
