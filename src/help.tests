@@ -1,8 +1,9 @@
 // Holds what the help says against what the game does.
 import random
-import ./basics { Hour, colonies, hour_count }
+import ./basics { Ants, Hour, colonies, colony_count, hour_count, per_colony }
+import ./commands
 import ./game { Game }
-import ./promises { Promise }
+import ./promises { Promise, Word, Words }
 
 fn says(phrase: Str) -> Bool { rules.words().list().join(" ").contains(phrase) }
 
@@ -40,3 +41,22 @@ test "the help tells of every way in which a rival answers its circle's call" {
 }
 
 expect says(`"rest" and "all" send every ready ant that's left, promised or not.`)
+
+test "any word that the help offers in place of a number is explained, and means what it says" (
+  hatched: Ants,
+  first: Ants,
+  promise: Promise,
+) {
+  words: Words = per_colony(turn => Word { promise, turn, hidden_from: [false; colony_count] })
+  ready = max(hatched, max(first, promise.plan().sum()))
+  listed = rules.cut_text("To promise:").1 else panic("the help ends with examples")
+  var offered = Set<Text>()
+  for word in listed.words().filter(part => part.to_int() is none) {
+    move = commands.parse_move("{first} at 2, {word} at 3", ready, words, none) catch _ { continue }
+    expect move == :release([0, first, ready - first, 0, 0, 0])
+    expect says("\"{word}\"")
+    offered.add(word)
+  }
+
+  expect offered.has("rest") and offered.has("all")
+}
