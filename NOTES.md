@@ -43,8 +43,7 @@ trust, circles, pacts and undo. Besides those:
 - The order of speaking is drawn afresh each morning, as are the lots that break ties in rounding.
 - The forecast tells no more about the weather than it says.
 - A promise names one hour, and no more ants than are ready. Releases can be split over any hours.
-- "all" and "rest" both mean the ants that the earlier flights on that line have left, so they have
-  to come last.
+- "all" and "rest" take what the earlier flights on that line have left, so they have to come last.
 - Ants that are too young to fly, held back or rained off all count as waiting.
 - Every release is revealed in the evening, and judged, even if it was rained off.
 - Whenever I promise the hour after one that I heard before my turn, the meeting names each colony

@@ -20,6 +20,9 @@ Each day you answer two questions, with a line for each. The hours are 1pm to 6p
 
 At either one, `help` prints the rules, `trust` shows who trusts whom, and `quit` leaves.
 
+`rest` and `all` send every ready ant that's left, promised or not. If 60 are ready and you promised
+20, `15 at 2, rest at 3` sends 45 at 3pm.
+
 Colonies that trust each other at 3 or more form a circle. A member favors its circle's call, but may
 name another hour or stay home.
 

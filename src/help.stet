@@ -14,6 +14,7 @@ pub const introduction = """
 pub const rules = """
   ANTS     60 are ready on Monday, and 40 more get their wings each morning.
            Those you hold back stay ready. After Sunday they count for nothing.
+           "rest" and "all" send every ready ant that's left, promised or not.
   BIRDS    They eat the first ants up, until they're full for the day. Colonies
            that rise in the same hour share the loss in proportion.
   NESTS    Each survivor needs a mate: another colony's survivor from the same
