@@ -101,6 +101,33 @@ test "quitting, or the end of the input, leaves without a winner" with scenarios
   })
 }
 
+test "--help and -h say what the game is, within the screen" with scenarios {
+  with_tool(() => {
+    result = run_command(each("--help", "-h"))
+    expect result.exit_code == 0
+      and result.stdout.lines() == [
+        "usage: antsfly [options]",
+        "The Day the Ants Fly: a game of timing and loose promises among ant colonies.",
+        "  --seed N  play the week with this number again",
+        "  -h, --help",
+      ]
+  })
+}
+
+test "a complaint about the options is printed whole, and a long one is wrapped" with scenarios {
+  (arguments, complaint) = each(
+    ("--seed x", "antsfly: --seed has to be an integer (see --help)\n"),
+    (
+      "-seed 3",
+      "antsfly: --seed needs two dashes (or write each letter as a separate option)\n(see --help)\n",
+    ),
+  )
+  with_tool(() => {
+    result = run_command(arguments)
+    expect result.exit_code == 2 and result.stdout == "" and result.stderr == complaint
+  })
+}
+
 test "a bad seed is refused" with scenarios {
   with_tool(() => {
     expect run_command(each("--seed x", "--seed -1")).exit_code == 2
