@@ -1,4 +1,6 @@
 // These tests run the real main on a simulated machine.
+import random
+import shlex
 import server/scenarios { becomes_true, run_command, start_command }
 import ./basics { day_count }
 import ./page { expect_fits }
@@ -126,6 +128,30 @@ test "a complaint about the options is printed whole, and a long one is wrapped"
     result = run_command(arguments)
     expect result.exit_code == 2 and result.stdout == "" and result.stderr == complaint
   })
+}
+
+// Each word is the start of an option, or nothing, and then a tail that may be long or odd.
+test "whatever the command line, nothing that's printed is too wide" with scenarios {
+  set_time_limit(120s)
+  starts = ["", "-", "--", "-h", "--help", "--help=", "--seed", "--seed=", "-seed", "--sead"]
+  tails = ["", "7", "x", "-x", "x".repeat(45), "x".repeat(200), "9".repeat(90), "é 蟻\t".repeat(40)]
+  var rng = random.new(0), exit_codes = Set<Int>()
+  with_tool(
+    () => for start in starts {
+      for tail in tails {
+        next = "{starts[rng.below(starts.size)]}{tails[rng.below(tails.size)]}"
+        tries: List<List<Text>> = [["{start}{tail}"], [start, tail], ["{start}{tail}", next]]
+        for words in tries {
+          result = run_command(shlex.join(words))
+          expect_fits(result.stdout)
+          expect_fits(result.stderr)
+          exit_codes.add(result.exit_code)
+        }
+      }
+    }
+  )
+
+  expect exit_codes.keys().sorted() == [0, 2]
 }
 
 test "a bad seed is refused" with scenarios {
