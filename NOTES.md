@@ -32,6 +32,7 @@
     partner whose pact I broke.
 16. I never lose trust for hanging back unless that morning's meeting warned me, and no warning
     gives away an hour that was kept from me.
+17. Nothing that's printed is wider than 78 columns.
 
 ## Other rules
 The game's `help` (src/help.stet) gives the numbers for hatching, birds, nests, weather, promises,
@@ -84,6 +85,6 @@ trust, circles, pacts and undo. Besides those:
 - An `undo` is turned away for the first of these that applies, and isn't used up: I've had this
   week's, I haven't yet given an answer this week, and my last answer has to stand.
 - Colonies that tie for the most nests share the win.
-- Nothing that's printed is wider than 78 columns.
+- A complaint about the options goes to standard error, wrapped to fit, and exits with 2.
 - A line that isn't understood is asked for again, and costs nothing.
 - Quitting, or the end of the input, exits with 0 and names no winner. The seed is printed last.

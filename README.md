@@ -128,7 +128,7 @@ join. All of that is only tested. They don't show that the game never stops with
 - That "without blame" means no loss of trust, and that every meeting warns you of just those whom
   your flight would annoy. Both are about the public promise, and a pact that you make afterward can
   change them.
-- That the screens fit in 78 columns.
+- That everything fits in 78 columns, including `--help` and the complaints about options.
 
 Number ranges that aren't proved are checked as the game runs. So is that the week isn't over, that
 your releases fit your ready ants and that your offer was allowed, each time that a day is played.

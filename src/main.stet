@@ -14,8 +14,9 @@ import ./pacts { Answer, Pact }
 import ./promises { Promise }
 import ./rivals { Call }
 import ./weather
+import ./wording
 
-// The Day the Ants Fly: a game of timing and loose promises among five ant colonies.
+// The Day the Ants Fly: a game of timing and loose promises among ant colonies.
 data Options {
   seed: u64?,  // play the week with this number again
 }
@@ -232,14 +233,23 @@ fn play_week(seed: u64) {
   show(evening_screen.finale(game, past))
 }
 
+// Says what went wrong on standard error, and returns the exit code.
+fn complain(code: u8, message: Str) -> u8 {
+  io.print_error(wording.paragraph(message))
+  code
+}
+
 fn main() -> u8 {
-  options = cli.read<Options>("antsfly") catch e { return cli.report(e) }
+  options = cli.read<Options>("antsfly") catch e {
+    return complain(e.exit_code(), "antsfly: {e} (see --help)")
+  }
+
   seed = options.seed else u64(Random.below(1_000_000))
   Console.print(help.introduction)
   play_week(seed) catch e {
     match e {
       Left(_) => show("You leave before the week is over.")
-      io.Error(reason) => return io.report(1, "antsfly: {reason}")
+      io.Error(reason) => return complain(1, "antsfly: {reason}")
     }
   }
 

@@ -3,7 +3,7 @@ import unicode
 import unicode/wrapping
 import ./basics { Colony, Day, Hour, colony_count, day_count, player }
 
-const page_width = 78.0
+const page_width = 78
 const colony_names: [Str; colony_count] = ["You", "Wood", "Meadow", "Fire", "Honeypot"]
 
 const day_names: [Str; day_count] = [
@@ -24,10 +24,23 @@ pub fn names(group: [Colony]) -> Text {
   if listed.is_empty() { last } else { "{listed.join(", ")} and {last}" }
 }
 
-pub fn heading(title: Str) -> Text { "== {title} ".pad_end(78, '=') }
+pub fn heading(title: Str) -> Text { "== {title} ".pad_end(page_width, '=') }
 
+// Wraps text at its spaces, and splits any word that's wider than the page.
 pub fn paragraph(text: Str) -> Text {
-  wrapping.at_spaces(text, page_width, word => F64(word.size)).join("\n")
+  var lines = List<Text>()
+  for row in wrapping.at_spaces(text, F64(page_width), word => F64(word.size)) {
+    var rest = row[..]
+    while rest.size > page_width {
+      line = rest.first_bytes(page_width)
+      lines.push(line)
+      rest = rest[line.size..]
+    }
+
+    lines.push(rest)
+  }
+
+  lines.join("\n")
 }
 
 // An indented table. `alignments` has an l or an r for each column.
@@ -39,3 +52,4 @@ pub fn columns(rows: [List<Text>], alignments: Str) -> Text {
 expect names([]) == "nobody"
 expect names([2]) == "Meadow"
 expect names([0, 1, 3]) == "Wood, Fire and you"
+expect paragraph("a {"b".repeat(80)} c") == "a\n{"b".repeat(78)}\nbb\nc"
