@@ -1,12 +1,7 @@
 # Notes
 
 ## Open questions about the spec
-- **Taking back a release.** The ticket on `undo` counts a release as an answer that I can take
-  back. But the evening follows a release at once, so by the next question I have seen the rivals'
-  releases, and choosing mine again would break rule 5 and SPEC.md's "All releases are chosen before
-  any is revealed". We keep that rule: `undo` then says `It is too late to take that back.`, and
-  isn't used up. So only a promise can be taken back. Should a slip in a release have a remedy too,
-  such as a chance to confirm it before the evening?
+None.
 
 ## Rules that must always hold
 1. Every ant of mine is waiting, eaten or surviving. None appears, vanishes or flies twice.
@@ -81,7 +76,8 @@ trust, circles, pacts and undo. Besides those:
 - The 2 that I lose when my plot is told comes after the day's usual change and its limits.
 - `undo` takes back my last answer, once a week, and asks its question again without the screen
   above it. `help`, `trust` and lines that were turned away, even offers, aren't answers.
-- A release stands (rule 5). So does a promise, once a rival has agreed to my offer or refused it.
+- A release stands (rule 5), with no step to confirm it. So does a promise, once a rival has agreed
+  to my offer or refused it.
 - An `undo` is turned away for the first of these that applies, and isn't used up: I've had this
   week's, I haven't yet given an answer this week, and my last answer has to stand.
 - Colonies that tie for the most nests share the win.
