@@ -46,3 +46,10 @@ check_week 1
 grep -q '^You take that back' out
 grep -q '^You have used your undo' out
 grep -q 'You  *300 at 2pm' out
+
+# An unknown option nearly as long as the system allows is refused in lines that fit the screen.
+code=0
+"$PROGRAM" "--$(head -c 100000 /dev/zero | tr '\0' z)" 2> out || code=$?
+test "$code" = 2
+tr -d '\n' < out | grep -q '^antsfly: unknown option"--z*\.\.\."(see --help)$'
+awk 'length > 78 { print "too wide: " $0; exit 1 }' out
