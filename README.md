@@ -105,9 +105,10 @@ and the Word column, judge only the public promise.
   reaches the screen, with those names and no others, is only tested.
 - **Winning.** The winners are exactly the colonies with the most nests.
 
-No proof covers how your lines are read, including the word `undo`, or the text that's printed. Nor
-do they cover who is in a circle, whom a colony shuns, or which plots the eager, sly and wary rivals
-join. All of that is only tested. They don't show that the game never stops with a panic, either.
+No proof covers how your lines are read, including the word `undo`, or any other text that's printed.
+Nor do they cover who is in a circle, whom a colony shuns, or which plots the eager, sly and wary
+rivals join. All of that is only tested. They don't show that the game never stops with a panic,
+either.
 
 ## What's only tested
 

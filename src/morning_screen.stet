@@ -180,7 +180,7 @@ fn annoyed_by_flight(words: Words) -> List<Colony> {
   colonies.filter(rival => is_hanging_back(words, rival, player))
 }
 
-// A player who keeps its word and any pact, and isn't told on, loses trust only with those rivals.
+// If the player keeps its word and any pact, and isn't told on, it was warned of any loss of trust.
 pub proof fn no_loss_without_warning(
   trust: Trust,
   words: Words,
@@ -195,7 +195,7 @@ pub proof fn no_loss_without_warning(
   }
 }
 
-// Moving an hour that was kept from the player changes no word of that advice.
+// Moving an hour that was kept from the player changes no word of the advice.
 pub proof fn whispers_do_not_sway_advice(one: Words, other: Words) {
   require one[player].promise == other[player].promise
   require every speaker in 0..colony_count {
