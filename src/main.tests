@@ -319,3 +319,123 @@ test "the verdict fits the screen when all five colonies tie" with scenarios {
 test "the help and each mistake fit the screen" (mistake: commands.Mistake) {
   expect_fits("{help.introduction}\n{help.rules}\n{mistake.message()}")
 }
+
+test "a promise of no ants is one to stay home, and a line's flights add up" with scenarios {
+  input = "help\n20 at 1, 20 at 2\n40\n0 at 1pm\nall at 1, 1 at 2\n10 at 1 and 5 at 1, rest at 4 pm\ntrust\nquit\n"
+  with_tool(() => {
+    shown = run_command("--seed 5", input: input).stdout
+    expect shown.contains("""
+      You have 60 ants ready. What do you promise? ("60 at 2" or "home")
+      A promise names just one hour. You can split your ants when you release them.
+
+      You have 60 ants ready. What do you promise? ("60 at 2" or "home")
+      I didn't follow that. Type "help" for the rules.
+
+      You have 60 ants ready. What do you promise? ("60 at 2" or "home")
+
+        You:      "We stay home today."
+      """)
+    expect shown.contains("\"home\")\nYou have only 60 ants ready today.\n")
+    expect shown.contains(
+      "\n  You            home   15    .    .   45    .    .     60         0      0\n"
+    )
+    expect shown.count("distrust (-2)") == 4
+  })
+}
+
+test "only the ants at the promised hour count toward the 20 that earn trust" with scenarios {
+  with_tool(() => {
+    shown = run_command("--seed 5", input: "20 at 2\n15 at 2, 5 at 3\ntrust\nquit\n").stdout
+    expect shown.contains("""
+        You           0      280     20         0  +
+        Wood          0      300      0         0  .     open (0)
+        Meadow        0      260     40         0  +     open (0)
+        Fire          0      300      0         0  .     open (0)
+        Honeypot      0      260     40         0  +     open (0)
+      """)
+  })
+}
+
+test "a pact binds a player who was told that it may stay home without blame" with scenarios {
+  with_tool(() => {
+    shown = run_command("--seed 3", input: "60 at 6\nask Wood at 2\nhome\ntrust\nquit\n").stdout
+    expect shown.contains("Nobody else promised 6pm, so you may stay home without blame.")
+    expect shown.contains("""
+      Pact for 2pm: you broke it, and Wood kept it.
+      You have lost the trust of Wood.
+      """)
+    expect shown.contains("""
+        You           0      300      0         0  .
+        Wood          0      300      0         0  +     distrust (-5)
+        Meadow        0      300      0         0  +     open (0)
+      """)
+  })
+}
+
+test "staying home breaks the player's word if a whisper named its hour" with scenarios {
+  with_tool(() => {
+    shown = run_command("--seed 3896", input: "60 at 5\nkeep\n20 at 2\nhome\ntrust\nquit\n").stdout
+    expect shown.contains("""
+        You:      "20 of ours fly at 2pm."
+                  You keep the hour from Honeypot.
+        Wood:     "65 of ours fly." The hour is whispered, and not to you.
+        Honeypot: "We stay home today."
+        Fire:     "We stay home today."
+
+      What do you secretly release?
+      """)
+    expect shown.contains("""
+      You broke your word, and let down Wood and Meadow.
+      You have lost the trust of Wood.
+      """)
+  })
+}
+
+test "a player who breaks its word three times can win by one nest" with scenarios {
+  input = "home\n10 at 6\n"
+    + "home\nkeep\n".repeat(2)
+    + "all at 2\nkeep\n".repeat(2)
+    + "all at 2\nall at 3\nall at 1\nall at 2\n"
+  with_tool(() => {
+    shown = run_command("--seed 5", input: input).stdout
+    expect shown.contains("""
+        You          56       40     34       226  X..++XX
+        Wood         55       80     53       167  .+.++.+  steady: never lies
+        Meadow       55       55     79       166  .+.++++  wary: pays liars back
+        Fire         55       80     53       167  .+.++.+  sly: lies when it pays
+        Honeypot     55       55     86       159  .+.++++  eager: hates to wait
+
+      You win, with 56 new nests!
+      """)
+  })
+}
+
+test "a rival may stay home even on Sunday" with scenarios {
+  input = "30 at 3\nhome\n100 at 4\n100 at 5\n70 at 4\nhome\n180 at 2\nkeep\nhome\nhome\n80 at 3\nhome\n20 at 3\nhome\n"
+  with_tool(() => {
+    shown = run_command("--seed 806", input: input).stdout
+    sunday = shown.cut_text("== Sunday").1 else panic("six days were played")
+    expect sunday.contains(
+      "\n  Meadow    200 at 5pm    .    .    .    .    .    .      0         0      0\n"
+    )
+    expect sunday.contains("""
+        Meadow       19      200      1        99  +X+.++.  wary: pays liars back
+        You           0      120     80       100  XX.+...
+
+      Wood wins, with 95 new nests.
+      """)
+  })
+}
+
+test "if rain grounds every flight of the week, all five share a win of no nests" with scenarios {
+  with_tool(() => {
+    shown = run_command("--seed 927", input: "home\nhome\n".repeat(day_count)).stdout
+    expect shown.contains("""
+        Honeypot      0      300      0         0  .+++.++  steady: never lies
+
+      The win is shared by Wood, Meadow, Fire, Honeypot and you, with 0 new nests
+      each.
+      To play this week again, use --seed 927.
+      """)
+  })
+}
