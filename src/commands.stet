@@ -1,5 +1,5 @@
 // Reads the lines that the player types.
-import ./basics { Ants, Day, Hour, Plan, Rival, colonies, hour_count, hours, player }
+import ./basics { Ants, Hour, Plan, Rival, colonies, hour_count, hours, player }
 import ./pacts { Answer, Pact, can_ask }
 import ./promises { Promise, Promised, Words }
 import ./wording { name }
@@ -13,9 +13,6 @@ pub type Mistake =
   | offer_made
   | no_hour_told(Rival)
   | no_pact
-  | undo_used
-  | nothing_to_undo
-  | too_late_to_undo
 
 pub fn Mistake.message(self) -> Text {
   match self {
@@ -28,42 +25,21 @@ pub fn Mistake.message(self) -> Text {
     :offer_made => "You have made your offer for today."
     :no_hour_told(rival) => "{name(rival)} has told you no hour."
     :no_pact => "You have no pact today."
-    :undo_used => "You have used your undo for this week."
-    :nothing_to_undo => "There is nothing to take back."
-    :too_late_to_undo => "It is too late to take that back."
   }
 }
 
 // What can be typed at any prompt, in place of an answer.
-pub type Aside = help | trust | quit
+pub type Aside = help | trust | undo | quit
 
-pub fn parse_aside(line: Str) -> Aside? { Aside.from_name(line.trim().lower_ascii()) }
+pub fn parse_aside(line: Str) -> Aside? {
+  claim (result == :undo) == line.trim().equals_no_case_ascii("undo")
+
+  Aside.from_name(line.trim().lower_ascii())
+}
 
 // Reads "home", or one flight such as "40 at 3".
-pub fn parse_promise(
-  line: Str,
-  ready: Ants,
-  today: Day = 0,
-  is_undo_used: Bool = false,
-) -> Promise {
+pub fn parse_promise(line: Str, ready: Ants) -> Promise {
   claim if succeeds { result.plan().sum() <= ready }
-  claim if is_undo(line) {
-    if is_undo_used {
-      fails Mistake.undo_used
-    } else if today == 0 {
-      fails Mistake.nothing_to_undo
-    } else {
-      fails Mistake.too_late_to_undo
-    }
-  }
-
-  if is_undo(line) {
-    if is_undo_used { fail Mistake.undo_used }
-    if today == 0 { fail Mistake.nothing_to_undo }
-
-    // The last answer is yesterday's release. It stands, as the evening has shown the rivals'.
-    fail Mistake.too_late_to_undo
-  }
 
   if parse_offer(line) is not none { fail Mistake.no_flight }
 
@@ -76,39 +52,16 @@ pub fn parse_promise(
 }
 
 // What can be typed at the release question.
-pub type Move = release(Plan) | offer(Pact) | undo
+pub type Move = release(Plan) | offer(Pact)
 
 // `answer` is the one to today's offer, if the player has made one.
-pub fn parse_move(
-  line: Str,
-  ready: Ants,
-  words: Words,
-  answer: Answer?,
-  is_undo_used: Bool = false,
-) -> Move {
+pub fn parse_move(line: Str, ready: Ants, words: Words, answer: Answer?) -> Move {
   require words[player].promise.plan().sum() <= ready
   claim if succeeds {
     match result {
       :release(plan) => plan.sum() <= ready
       :offer(pact) => answer is none and can_ask(words, pact.partner)
-      :undo => is_undo(line) and answer is none and not is_undo_used
     }
-  }
-
-  claim if is_undo(line) {
-    if is_undo_used {
-      fails Mistake.undo_used
-    } else if answer is not none {
-      fails Mistake.too_late_to_undo
-    } else {
-      succeeds and result is :undo
-    }
-  }
-
-  if is_undo(line) {
-    if is_undo_used { fail Mistake.undo_used }
-    if answer is not none { fail Mistake.too_late_to_undo }
-    return :undo
   }
 
   promise = words[player].promise
@@ -118,8 +71,6 @@ pub fn parse_move(
   if not can_ask(words, offer.partner) { fail Mistake.no_hour_told(offer.partner) }
   :offer(offer)
 }
-
-fn is_undo(line: Str) -> Bool { line.trim().equals_no_case_ascii("undo") }
 
 // Reads "ask Fire at 3". It returns none for a line of any other shape.
 fn parse_offer(line: Str) -> Pact? {
@@ -134,7 +85,7 @@ fn parse_offer(line: Str) -> Pact? {
 }
 
 // Reads "keep", "pact", "home", or flights such as "40 at 3, rest at 4pm".
-fn parse_releases(line: Str, ready: Ants, promise: Promise, answer: Answer? = none) -> Plan {
+fn parse_releases(line: Str, ready: Ants, promise: Promise, answer: Answer?) -> Plan {
   require promise.plan().sum() <= ready
   claim if succeeds { result.sum() <= ready }
 

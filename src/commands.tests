@@ -11,11 +11,16 @@ test "promises" {
 }
 
 test "releases" {
-  expect parse_releases("keep", 60, :fly(40, 2)) == [0, 0, 40, 0, 0, 0]
-  expect parse_releases("home", 60, :fly(40, 2)) == [0; 6]
-  expect parse_releases("45 at 3pm and rest at 4pm", 60, :stay_home) == [0, 0, 45, 15, 0, 0]
-  expect parse_releases("10 at 1,10 at 1", 60, :stay_home) == [20, 0, 0, 0, 0, 0]
-  expect parse_releases(each("keep 10", "keep, 10 at 4"), 60, :fly(40, 2)) fails :not_understood
+  expect parse_releases("keep", 60, :fly(40, 2), none) == [0, 0, 40, 0, 0, 0]
+  expect parse_releases("home", 60, :fly(40, 2), none) == [0; 6]
+  expect parse_releases("45 at 3pm and rest at 4pm", 60, :stay_home, none) == [0, 0, 45, 15, 0, 0]
+  expect parse_releases("10 at 1,10 at 1", 60, :stay_home, none) == [20, 0, 0, 0, 0, 0]
+  expect parse_releases(
+    each("keep 10", "keep, 10 at 4"),
+    60,
+    :fly(40, 2),
+    none,
+  ) fails :not_understood
 }
 
 test "mistakes" {
@@ -80,32 +85,16 @@ test "\"pact\" moves the promised number to the pact's hour, and \"keep\" doesn'
   expect parse_promise("pact", 60) fails :not_understood
 }
 
-test "\"undo\" takes back a promise, unless it's been used or an offer has been answered" (
-  words: Words,
-  answer: Answer,
-) {
-  line = each("undo", "  UnDo\t")
-  expect parse_move(line, 300, words, none) == :undo
-  expect parse_move(line, 300, words, answer) fails :too_late_to_undo
-  expect parse_move(line, 300, words, none, is_undo_used: true) fails :undo_used
-  expect parse_move(line, 300, words, answer, is_undo_used: true) fails :undo_used
-}
-
-test "\"undo\" is always turned away at the promise question" {
-  line = each("undo", "  UnDo\t")
-  expect parse_promise(line, 60, today: 0) fails :nothing_to_undo
-  expect parse_promise(line, 60, today: each(1..=6)) fails :too_late_to_undo
-  expect parse_promise(line, 60, today: each(0..=6), is_undo_used: true) fails :undo_used
-}
-
 test "\"undo\" has to be the whole line" {
   line = each("undo it", "un do", "undone", "undo, 40 at 2")
+  expect parse_aside(line) is none
   expect parse_promise(line, 60) fails :not_understood
   expect parse_move(line, 60, meeting(), none) fails :not_understood
 }
 
 test "asides" {
   expect parse_aside(" Quit ") == :quit
+  expect parse_aside(each("undo", "  UnDo\t")) == :undo
   expect parse_aside("quite") is none
 }
 

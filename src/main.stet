@@ -10,9 +10,10 @@ import ./evening_screen
 import ./game { Game, Report }
 import ./help
 import ./morning_screen
-import ./pacts { Answer, Pact }
+import ./pacts { Exchange, Pact }
 import ./promises { Promise }
 import ./rivals { Call }
+import ./undo { LastAnswer }
 import ./weather
 import ./wording
 
@@ -31,22 +32,48 @@ claim never uses rivals.Temperament.release except [Game.play_day]
 claim never uses weather.Forecast.draw_weather except [Game.play_day]
 
 // A rival is sounded out only by the day's offer.
-claim never uses rivals.Temperament.answer except [ask_releases, Game.play_day]
+claim never uses rivals.Temperament.answer except [Session.ask_releases, Game.play_day]
 
 // The player quit, or the input ended.
 type Left {}
 
+// The player typed "undo", and may have it.
+type TakenBack {}
+
+// The week that's being played at the terminal.
+type Session { game: Game, is_undo_used: Bool = false }
+
+// All that the player chose in one day.
+data Choices { promise: Promise, plan: Plan, offer: Pact? }
+
 fn show(text: Str) { Console.print("\n{text}") }
 
-// Asks until the player gives an answer that `parse` accepts.
-fn ask<T: Owned>(game: Game, question: Str, parse: fn(Str) -> T fails commands.Mistake) -> T {
+// Asks until the player gives an answer that `parse` accepts, leaves, or takes back `last_answer`.
+fn Session.ask<T: Owned>(
+  self,
+  question: Str,
+  last_answer: LastAnswer,
+  parse: fn(Str) -> T fails commands.Mistake,
+) -> T {
+  // A line that says "undo" goes to the rule on undo, and is never taken for an answer.
+  claim before commands.parse_aside(line) {
+    last io.read_stdin_line returned some(typed) and line == typed.utf8_lossy()
+  }
+
+  claim after commands.parse_aside returned some(:undo) { undo.refusal called }
+  claim if succeeds { last commands.parse_aside returned none }
+
   loop {
     show(question)
     typed = io.read_stdin_line(system.no_limit) else fail Left {}
     line = typed.utf8_lossy()
     match commands.parse_aside(line) {
       some(:help) => show(help.rules)
-      some(:trust) => show(morning_screen.trust_table(game.trust))
+      some(:trust) => show(morning_screen.trust_table(@game.trust))
+      some(:undo) => {
+        refusal = undo.refusal(@is_undo_used, last_answer) else fail TakenBack {}
+        Console.print(refusal.message)
+      }
       some(:quit) => fail Left {}
       none => {
         return parse(line) catch mistake {
@@ -73,44 +100,46 @@ fn open_meeting(game: Game) -> List<Call> {
   earlier
 }
 
-fn ask_promise(game: Game, earlier: [Call], is_undo_used: Bool) -> Promise {
+fn Session.ask_promise(self, earlier: [Call]) -> Promise {
   claim if succeeds {
     last commands.parse_promise returned parsed and parsed == result
   }
 
-  claim before commands.parse_promise(line, ready, day, was_used) {
+  claim before commands.parse_promise(line, ready) {
     last io.read_stdin_line returned some(typed)
       and line == typed.utf8_lossy()
-      and ready == game.ledger.ready(player)
-      and day == game.ledger.days_done
-      and was_used == is_undo_used
+      and ready == @game.ledger.ready(player)
   }
 
-  ready = game.ledger.ready(player)
+  // An undo here is always turned away, since any answer before it is yesterday's release.
+  claim never fails TakenBack
+  claim before undo.refusal(was_used, last_answer) {
+    was_used == @is_undo_used
+      and last_answer == if @game.ledger.days_done == 0 { :nothing } else { :release }
+  }
+
+  ready = @game.ledger.ready(player)
   question = morning_screen.promise_question(ready, earlier)
-  today = game.ledger.today()
-  promise = ask(game, question, line => commands.parse_promise(line, ready, today, is_undo_used))
-  show(morning_screen.replies(game, promise))
+  last_answer: LastAnswer = if @game.ledger.today() == 0 { :nothing } else { :release }
+  promise = @ask(question, last_answer, line => commands.parse_promise(line, ready))
+  show(morning_screen.replies(@game, promise))
   promise
 }
 
-// Returns the player's releases, and the offer that it made before choosing them, if any. It
-// returns none if the player takes the promise back.
-fn ask_releases(game: Game, promise: Promise, is_undo_used: Bool) -> (Plan, Pact?)? {
+// Asks what the player releases, and gets the answer to any offer that it makes first.
+fn Session.ask_releases(self, promise: Promise) -> Choices {
   claim if succeeds {
-    match result {
-      some((plan, _)) => last commands.parse_move returned :release(parsed) and parsed == plan
-      none => last commands.parse_move returned :undo and not is_undo_used
-    }
+    result.promise == promise
+      and last commands.parse_move returned :release(parsed)
+      and parsed == result.plan
   }
 
-  claim before commands.parse_move(line, ready, said, answered, was_used) {
+  claim before commands.parse_move(line, ready, said, answered) {
     last io.read_stdin_line returned some(typed)
       and line == typed.utf8_lossy()
-      and ready == game.ledger.ready(player)
+      and ready == @game.ledger.ready(player)
       and said[player].promise == promise
       and (answered is none) == (Game.answer.calls.size == 0)
-      and was_used == is_undo_used
   }
 
   // At most one offer is answered. It's the one that was typed, and the one that's returned.
@@ -120,81 +149,93 @@ fn ask_releases(game: Game, promise: Promise, is_undo_used: Bool) -> (Plan, Pact
   }
 
   claim if succeeds {
-    match result {
-      some((_, some(made))) => last Game.answer(_, _, asked) returned _ and asked == made
-      else => Game.answer never called
+    match result.offer {
+      some(made) => last Game.answer(_, _, asked) returned _ and asked == made
+      none => Game.answer never called
     }
   }
 
-  question = `What do you secretly release? ("keep" your word, "20 at 3, rest at 4", "home")`
-  words = game.words(promise)
-  var offer: Pact? = none, answer: Answer? = none
-  loop {
-    invariant Game.answer.calls.size == if answer is none { 0 } else { 1 }
+  // An unused undo takes the promise back, until a rival has answered an offer.
+  claim (fails TakenBack)
+    == (last commands.parse_aside returned some(:undo)
+      and not @is_undo_used
+      and Game.answer never called)
+  claim before undo.refusal(was_used, last_answer) {
+    was_used == @is_undo_used and last_answer == if Game.answer called { :offer } else { :promise }
+  }
 
-    move = ask(
-      game,
-      question,
-      line => commands.parse_move(line, game.ledger.ready(player), words, answer, is_undo_used),
-    )
+  question = `What do you secretly release? ("keep" your word, "20 at 3, rest at 4", "home")`
+  ready = @game.ledger.ready(player)
+  words = @game.words(promise)
+  var exchange: Exchange? = none
+  loop {
+    invariant Game.answer.calls.size == if exchange is none { 0 } else { 1 }
+
+    last_answer: LastAnswer = if exchange is none { :promise } else { :offer }
+    move =
+      @ask(question, last_answer, line => commands.parse_move(line, ready, words, exchange?.answer))
     match move {
-      :release(plan) => return (plan, offer)
-      :undo => return none
-      :offer(pact) => {
-        reply = game.answer(words, pact)
-        Console.print(morning_screen.reply_to_offer(reply))
-        offer = pact
-        answer = reply
+      :release(plan) => return Choices { promise, plan, offer: exchange?.offer }
+      :offer(offer) => {
+        answer = @game.answer(words, offer)
+        Console.print(morning_screen.reply_to_offer(answer))
+        exchange = Exchange { offer, answer }
       }
     }
   }
 }
 
 // The game doesn't change until the day is played, so there's nothing to put back.
-fn take_back(edit is_undo_used: Bool) {
-  is_undo_used = true
+fn Session.take_back(edit self) {
+  @is_undo_used = true
   Console.print("You take that back.")
 }
 
-// Asks the day's two questions. Returns the promise, the releases and any offer.
-fn ask_choices(game: Game, edit is_undo_used: Bool) -> (Promise, Plan, Pact?) {
+// Asks the day's two questions, and starts again if the promise is taken back.
+fn Session.ask_choices(edit self) -> Choices {
+  claim @game == old @game
   claim if succeeds {
-    last ask_promise returned promised
-      and promised == result.0
-      and last ask_releases(_, to_keep, _) returned some(chosen)
-      and chosen == (result.1, result.2)
-      and to_keep == result.0
+    last Session.ask_promise returned promised
+      and promised == result.promise
+      and last Session.ask_releases returned chosen
+      and chosen == result
   }
 
   claim Game.answer.calls.size <= 1
 
   // The promise is asked for again only after an undo, and never once a rival has heard an offer.
-  claim before ask_promise(_, _, _) { ask_promise.calls.size == take_back.calls.size }
-  claim before take_back(_) { last ask_releases returned none and Game.answer never called }
+  claim before Session.ask_promise(_, _) {
+    Session.ask_promise.calls.size == Session.take_back.calls.size
+  }
+
+  claim before Session.take_back(_) {
+    Session.ask_releases failed TakenBack and Game.answer never called
+  }
 
   // An undo is had only if it's unused, and nothing else uses it up.
-  claim take_back.calls.size <= if old is_undo_used { 0 } else { 1 }
-  claim is_undo_used == (old is_undo_used or take_back called)
+  claim Session.take_back.calls.size <= if old @is_undo_used { 0 } else { 1 }
+  claim @is_undo_used == (old @is_undo_used or Session.take_back called)
 
-  earlier = open_meeting(game)
+  earlier = open_meeting(@game)
   loop {
-    invariant take_back.calls.size == if is_undo_used and not old is_undo_used { 1 } else { 0 }
+    invariant Session.take_back.calls.size
+      == if @is_undo_used and not old @is_undo_used { 1 } else { 0 }
+    invariant Game.answer.calls.size == 0
 
-    promise = ask_promise(game, earlier, is_undo_used)
-    if ask_releases(game, promise, is_undo_used) is some((plan, offer)) {
-      return (promise, plan, offer)
+    return @ask_releases(@ask_promise(earlier)) catch TakenBack(_) {
+      prove not @is_undo_used
+      @take_back()
+      continue
     }
-
-    take_back(edit is_undo_used)
   }
 }
 
 fn play_week(seed: u64) {
   // Each day is played once, after the player has chosen, and with just what the player chose.
-  claim before Game.play_day(_, played_promise, played_plan, played_offer) {
-    Game.play_day.calls.size + 1 == ask_choices.calls.size
-      and last ask_choices returned chosen
-      and chosen == (played_promise, played_plan, played_offer)
+  claim before Game.play_day(_, promise, plan, offer) {
+    Game.play_day.calls.size + 1 == Session.ask_choices.calls.size
+      and last Session.ask_choices returned chosen
+      and chosen == Choices { promise, plan, offer }
   }
 
   // Each day starts from the game that the last one left, so a promise that was taken back leaves
@@ -209,28 +250,28 @@ fn play_week(seed: u64) {
   }
 
   // There is one undo a week.
-  claim take_back.calls.size <= 1
-  claim before ask_choices(_, was_used) { was_used == (take_back called) }
+  claim Session.take_back.calls.size <= 1
+  claim before Session.ask_choices(asking) { asking.is_undo_used == (Session.take_back called) }
 
   // The evening shows the day that was just played.
   claim before evening_screen.dusk(shown, _, _) {
     last Game.play_day returned played and played == shown
   }
 
-  var game = Game.new(seed), past = List<Report>(), is_undo_used = false
-  while not game.ledger.is_over() {
-    invariant take_back.calls.size == if is_undo_used { 1 } else { 0 }
-    invariant Game.play_day.calls.size == ask_choices.calls.size
+  var session = Session { game: Game.new(seed) }, past = List<Report>()
+  while not session.game.ledger.is_over() {
+    invariant Session.take_back.calls.size == if session.is_undo_used { 1 } else { 0 }
+    invariant Game.play_day.calls.size == Session.ask_choices.calls.size
 
-    show(morning_screen.dawn(game, past))
-    (promise, plan, offer) = ask_choices(game, edit is_undo_used)
-    morning_trust = game.trust
-    report = game.play_day(promise, plan, offer)
-    show(evening_screen.dusk(report, morning_trust, game.trust))
+    show(morning_screen.dawn(session.game, past))
+    choices = session.ask_choices()
+    morning_trust = session.game.trust
+    report = session.game.play_day(choices.promise, choices.plan, choices.offer)
+    show(evening_screen.dusk(report, morning_trust, session.game.trust))
     past.push(report)
   }
 
-  show(evening_screen.finale(game, past))
+  show(evening_screen.finale(session.game, past))
 }
 
 // Says what went wrong on standard error, and returns the exit code.

@@ -8,6 +8,9 @@ pub data Pact { partner: Rival, hour: Hour }
 // `will_tell` is a refusal too.
 pub type Answer = agrees(Pact) | refuses(Rival) | will_tell(Rival)
 
+// The player's offer, and what the rival said to it.
+pub data Exchange { offer: Pact, answer: Answer }
+
 // An offer needs a flight on both sides, and the player has to have heard the rival's hour.
 pub fn can_ask(words: Words, rival: Rival) -> Bool {
   words[player].promise is :fly(_, _) and words[rival].heard_by(player) is :fly(_, _)

@@ -1,12 +1,26 @@
-// Takes answers back, or tries to, through the real main.
+// Tries the rule, and then takes answers back, or tries to, through the real main.
 import random
 import server/scenarios { run_command }
 import ./main
+import ./page { expect_fits }
 
 const taken_back = "You take that back."
 const used_up = "You have used your undo for this week."
 const nothing_yet = "There is nothing to take back."
 const too_late = "It is too late to take that back."
+
+test refusal {
+  false, :nothing => :nothing_yet
+  false, :promise => none
+  false, :offer   => :too_late
+  false, :release => :too_late
+}
+
+test "a used undo is refused as used, whatever the last answer was" {
+  expect refusal(true, each(LastAnswer.all)) == :used_up
+}
+
+test "each refusal fits the screen" { expect_fits(each(Refusal.all).message) }
 
 fn with_tool(scene: fn()) { scenarios.run(main.main, autostart: false, scene) }
 
@@ -192,7 +206,7 @@ fn shown_after(seed: Int, lines: [Text]) -> Text {
 
 type Given = promise | offer | release
 
-// A plain model of undo, which knows only the ticket's words and weeks that have no undo in them.
+// A plain model of undo, which knows only the written rules and weeks that have no undo in them.
 data Model {
   seed: Int,
   standing: List<Text> = [],  // The promises, offers and releases that were accepted, and stand.
