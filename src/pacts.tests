@@ -1,6 +1,6 @@
 // Plays offers, and what comes of them, through the real main.
-import server/scenarios { run_command }
-import ./main
+import server/scenarios
+import ./tool { printed }
 
 // A line that has one of these is about an offer or its outcome.
 const topics: List<Text> = [
@@ -11,14 +11,11 @@ const topics: List<Text> = [
 
 // Expects these lines about offers and their outcome, and these rows in the trust table.
 fn expect_week(seed: Int, input: Str, news: [Str], trust: [Text]) {
-  scenarios.run(main.main, autostart: false, () => {
-    result = run_command("--seed {seed}", input: input)
-    expect result.exit_code == 0
-    expect result.stdout.lines().filter(line => topics.any(topic => line.contains(topic))) == news
+  shown = printed(seed, input)
+  expect shown.lines().filter(line => topics.any(topic => line.contains(topic))) == news
 
-    rows = result.stdout.cut_text("Trust in:").1?.lines() else []
-    expect rows.first_items(6).map(row => row.words().list().join(" ")).last_items(5) == trust
-  })
+  rows = shown.cut_text("Trust in:").1?.lines() else []
+  expect rows.first_items(6).map(row => row.words().list().join(" ")).last_items(5) == trust
 }
 
 test "a rival holds to its own hour, and both earn the usual trust" with scenarios {

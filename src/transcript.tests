@@ -1,14 +1,14 @@
 // Plays whole weeks through the real main, and checks what it prints against the days that were
 // played. It uses none of the screens' code, and keeps its own totals rather than the ledger's.
 import random
-import server/scenarios { run_command }
+import server/scenarios
 import ./basics { Colony, Hour, Plan, colonies, colony_count, day_count, hour_count, hours, player }
 import ./game { Game, Report }
-import ./main
 import ./pacts { Pact, can_ask }
 import ./page { expect_fits }
 import ./promises { Promise, Promised, Words }
 import ./rivals { Temperament }
+import ./tool { printed }
 
 const names: [Str; colony_count] = ["You", "Wood", "Meadow", "Fire", "Honeypot"]
 
@@ -54,8 +54,8 @@ fn choose_offer(words: Words, edit rng: random.Rng) -> Pact? {
 }
 
 // Plays a week directly, and then types the same choices into main.
-fn play(seed: u64, makes_offers: Bool = false) -> Week {
-  var game = Game.new(seed), rng = random.new(seed), days = List<PlayedDay>(), typed = ""
+fn play(seed: Int, makes_offers: Bool) -> Week {
+  var game = Game.new(u64(seed)), rng = random.new(seed), days = List<PlayedDay>(), typed = ""
   for _ in 0..day_count {
     (promise, usual_plan) = choose(game, edit rng)
     typed.add("{promise_in_words(promise)}\n")
@@ -76,16 +76,16 @@ fn play(seed: u64, makes_offers: Bool = false) -> Week {
     days.push(PlayedDay { morning, report: game.play_day(promise, plan, offer), screen: "" })
   }
 
-  printed = run_command("--seed {seed}", input: typed).stdout
-  expect_fits(printed)
-  screens = printed.split_text("\n== ").list()
+  shown = printed(seed, typed)
+  expect_fits(shown)
+  screens = shown.split_text("\n== ").list()
   expect screens.size == 1 + day_count + 1
   for at, edit day in days { day.screen = screens[1 + at] }
   Week { days, end: game, last_screen: screens[1 + day_count] }
 }
 
-fn for_each_week(check: fn(Week)) {
-  scenarios.run(main.main, autostart: false, () => for seed in 0..100 { check(play(u64(seed))) })
+fn for_each_week(check: fn(Week), makes_offers: Bool = false) {
+  for seed in 0..100 { check(play(seed, makes_offers)) }
 }
 
 // The lines that aren't blank, without the spaces that line up their columns.
@@ -138,25 +138,28 @@ table attitude(level: Int) -> Str {
   else    => "friend"
 }
 
+// Expects the standings of each morning after Monday, and those of the week's end.
+fn expect_all_standings(week: Week) {
+  for today in 1..day_count {
+    levels = week.days[today].morning.trust.levels
+    expect_standings(week.days[today].screen, week.days[..today], "Thinks of you", rival => {
+      "{attitude(levels[rival][player])} ({levels[rival][player]})"
+    })
+  }
+
+  expect_standings(week.last_screen, week.days, "Temperament", rival => {
+    match week.end.temperament(rival) {
+      :steady => "steady: never lies"
+      :eager => "eager: hates to wait"
+      :wary => "wary: pays liars back"
+      :sly => "sly: lies when it pays"
+    }
+  })
+}
+
 test "the standings add up the days so far, each number under its own heading" with scenarios {
   set_time_limit(120s)
-  for_each_week(week => {
-    for today in 1..day_count {
-      levels = week.days[today].morning.trust.levels
-      expect_standings(week.days[today].screen, week.days[..today], "Thinks of you", rival => {
-        "{attitude(levels[rival][player])} ({levels[rival][player]})"
-      })
-    }
-
-    expect_standings(week.last_screen, week.days, "Temperament", rival => {
-      match week.end.temperament(rival) {
-        :steady => "steady: never lies"
-        :eager => "eager: hates to wait"
-        :wary => "wary: pays liars back"
-        :sly => "sly: lies when it pays"
-      }
-    })
-  })
+  for_each_week(week => expect_all_standings(week))
 }
 
 test "the verdict names every colony with the most nests, and no other" with scenarios {
@@ -498,31 +501,20 @@ test "in weeks with offers, each answer and its outcome are told, and the standi
     with scenarios {
   set_time_limit(120s)
   var outcomes = Set<(Text, Text)>()
-  scenarios.run(
-    main.main,
-    autostart: false,
-    () => for seed in 0..100 {
-      week = play(u64(seed), makes_offers: true)
-      for at, day in week.days {
-        about_offer = plain_lines(day.screen).filter(
-          line => [" agrees ", " refuses", "Pact for", "your plot"].any(sign => line.contains(sign))
+  for_each_week(makes_offers: true, check: week => {
+    expect_all_standings(week)
+    for day in week.days {
+      about_offer = plain_lines(day.screen).filter(
+        line => [" agrees ", " refuses", "Pact for", "your plot"].any(sign => line.contains(sign))
+      )
+      expect about_offer == offer_lines(day.report)
+      if day.report.answer is some(:agrees(Pact { partner, hour })) {
+        outcomes.add(
+          (side_in_words(day.report, player, hour), side_in_words(day.report, partner, hour))
         )
-        expect about_offer == offer_lines(day.report)
-        if day.report.answer is some(:agrees(Pact { partner, hour })) {
-          outcomes.add(
-            (side_in_words(day.report, player, hour), side_in_words(day.report, partner, hour))
-          )
-        }
-
-        if at == 0 { continue }
-
-        levels = day.morning.trust.levels
-        expect_standings(day.screen, week.days[..at], "Thinks of you", rival => {
-          "{attitude(levels[rival][player])} ({levels[rival][player]})"
-        })
       }
-    },
-  )
+    }
+  })
 
   expect outcomes.size == 4
 }

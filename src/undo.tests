@@ -1,8 +1,8 @@
 // Tries the rule, and then takes answers back, or tries to, through the real main.
 import random
-import server/scenarios { run_command }
-import ./main
+import server/scenarios
 import ./page { expect_fits }
+import ./tool { printed }
 
 const taken_back = "You take that back."
 const used_up = "You have used your undo for this week."
@@ -22,48 +22,34 @@ test "a used undo is refused as used, whatever the last answer was" {
 
 test "each refusal fits the screen" { expect_fits(each(Refusal.all).message) }
 
-fn with_tool(scene: fn()) { scenarios.run(main.main, autostart: false, scene) }
-
-fn printed(seed: Int, input: Str) -> Text {
-  result = run_command("--seed {seed}", input: input)
-  expect result.exit_code == 0 and result.stderr == ""
-  result.stdout
-}
-
 test "an undo asks for the promise again, and the later speakers reply afresh" with scenarios {
-  with_tool(() => {
-    expect printed(77, "6 at 1\nundo\n60 at 1\n").contains("""
-        Fire:     "60 of ours fly at 6pm."
-      Nobody else promised 1pm, so you may stay home without blame.
-      You may offer a secret pact, such as "ask Wood at 6".
+  expect printed(77, "6 at 1\nundo\n60 at 1\n").contains("""
+      Fire:     "60 of ours fly at 6pm."
+    Nobody else promised 1pm, so you may stay home without blame.
+    You may offer a secret pact, such as "ask Wood at 6".
 
-      What do you secretly release? ("keep" your word, "20 at 3, rest at 4", "home")
-      You take that back.
+    What do you secretly release? ("keep" your word, "20 at 3, rest at 4", "home")
+    You take that back.
 
-      You have 60 ants ready. What do you promise? ("60 at 2" or "home")
+    You have 60 ants ready. What do you promise? ("60 at 2" or "home")
 
-        You:      "60 of ours fly at 1pm."
-        Meadow:   "60 of ours fly at 1pm."
-      """)
-  })
+      You:      "60 of ours fly at 1pm."
+      Meadow:   "60 of ours fly at 1pm."
+    """)
 }
 
 test "a release stands once the evening has shown the rivals', and trying costs no undo"
     with scenarios {
   monday = each("60 at 1\n6 at 1", "60 at 1\nask Honeypot at 2\npact", "home\nkeep")
-  with_tool(() => {
-    question = printed(77, "{monday}\n").lines().last_where(line => line.contains("you promise?"))
-      else panic("Tuesday's promise is asked for")
-    shown = printed(77, "{monday}\nundo\n4 at 1\nundo\n")
-    expect shown.contains("{question}\n{too_late}\n\n{question}\n\n  You:      \"4 of ours")
-    expect shown.contains("{taken_back}\n\n{question}\n\nYou leave")
-  })
+  question = printed(77, "{monday}\n").lines().last_where(line => line.contains("you promise?"))
+    else panic("Tuesday's promise is asked for")
+  shown = printed(77, "{monday}\nundo\n4 at 1\nundo\n")
+  expect shown.contains("{question}\n{too_late}\n\n{question}\n\n  You:      \"4 of ours")
+  expect shown.contains("{taken_back}\n\n{question}\n\nYou leave")
 }
 
 test "the help explains undo" with scenarios {
-  with_tool(() => {
-    expect printed(1, "help\n").contains(`UNDO     Once a week, "undo" takes back`)
-  })
+  expect printed(1, "help\n").contains(`UNDO     Once a week, "undo" takes back`)
 }
 
 // A line that has one of these shows what became of something that the player typed.
@@ -74,11 +60,9 @@ const topics: List<Text> = [
 
 // Expects these replies, and the player's rows in the evenings' tables among them.
 fn expect_replies(seed: Int, input: Str, replies: [Text]) {
-  with_tool(() => {
-    lines = printed(seed, input).lines().map(line => line.words().list().join(" "))
-    expect lines.filter(line => topics.any(topic => line.contains(topic)) or is_my_day(line))
-      == replies
-  })
+  lines = printed(seed, input).lines().map(line => line.words().list().join(" "))
+  expect lines.filter(line => topics.any(topic => line.contains(topic)) or is_my_day(line))
+    == replies
 }
 
 fn is_my_day(line: Str) -> Bool {
@@ -271,28 +255,26 @@ fn any_line(edit rng: random.Rng) -> Text {
 test "whatever is typed, the week goes on as if just the lines that stand had been" with scenarios {
   set_time_limit(120s)
   var outcomes = Set<(Text, Given?)>()
-  with_tool(
-    () => for seed in 0..25 {
-      var model = Model { seed, shown: shown_after(seed, []) }
-      var rng = random.new(seed)
-      var typed = List<Text>()
-      var expected = copy model.shown
-      while not expected.contains("== The week is over") {
-        if rng.chance(if model.last == :offer { 0.5 } else { 0.08 }) {
-          typed.push("undo")
-          reply = model.undo()
-          outcomes.add((reply.cut('\n').0, model.last))
-          expected.add(reply)
-        } else {
-          line = any_line(edit rng)
-          typed.push(line)
-          expected.add(model.enter(line))
-        }
+  for seed in 0..25 {
+    var model = Model { seed, shown: shown_after(seed, []) }
+    var rng = random.new(seed)
+    var typed = List<Text>()
+    var expected = copy model.shown
+    while not expected.contains("== The week is over") {
+      if rng.chance(if model.last == :offer { 0.5 } else { 0.08 }) {
+        typed.push("undo")
+        reply = model.undo()
+        outcomes.add((reply.cut('\n').0, model.last))
+        expected.add(reply)
+      } else {
+        line = any_line(edit rng)
+        typed.push(line)
+        expected.add(model.enter(line))
       }
-
-      expect shown_after(seed, typed) == expected
     }
-  )
+
+    expect shown_after(seed, typed) == expected
+  }
 
   expect outcomes.has((nothing_yet, none)) and outcomes.has((taken_back, :promise))
   expect outcomes.has((too_late, :offer)) and outcomes.has((too_late, :release))
