@@ -1,8 +1,6 @@
-import ./basics { Lots, Plan, Plans, Swarm, colony_count, hour_count }
+import ./basics { Plan, Plans, Swarm, colony_count }
+import ./samples { home, lots_in_order }
 import ./weather { Weather }
-
-const lots_in_order: Lots = [0, 1, 2, 3, 4]
-const home: Plan = [0; hour_count]
 
 fn dry(appetite: Swarm) -> Weather { Weather { air: :sultry, rain_from: none, appetite } }
 

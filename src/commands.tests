@@ -1,5 +1,5 @@
-import ./basics { Ants, Plan, hours, per_colony }
-import ./promises { Word }
+import ./basics { Ants, Plan, hours }
+import ./samples { spoken }
 
 test "promises" {
   expect parse_promise("40 at 3", 60) == :fly(40, 2)
@@ -33,8 +33,7 @@ test "mistakes" {
 
 // The player promised 40 at 2pm. Wood stays home, and Meadow keeps its hour from the player.
 fn meeting() -> Words {
-  var words: Words =
-    per_colony(turn => Word { promise: :fly(40, 1), turn, hidden_from: [false; 5] })
+  var words = spoken([:fly(40, 1); 5])
   words[1].promise = :stay_home
   words[2].hidden_from[player] = true
   words

@@ -2,7 +2,8 @@ import ./afternoon
 import ./basics { Ants, Plans, colony_count, per_colony }
 import ./pacts { Answer, Pact }
 import ./page { expect_fits }
-import ./promises { Promise, Word, Words }
+import ./promises { Promise, Words }
+import ./samples { lots_in_order, spoken }
 import ./weather { Weather }
 
 fn evening(
@@ -11,13 +12,13 @@ fn evening(
   weather: Weather,
   answer: Answer? = none,
 ) -> List<Text> {
-  words: Words = per_colony(turn => Word { promise: promises[turn], turn, hidden_from: [false; 5] })
+  words = spoken(promises)
   report = Report {
     words,
     answer,
     plans,
     weather,
-    afternoon: afternoon.fly(plans, weather, [0, 1, 2, 3, 4]),
+    afternoon: afternoon.fly(plans, weather, lots_in_order),
   }
 
   shown = dusk(report, Trust.new(), Trust.new().after(words, plans, answer))
@@ -121,7 +122,7 @@ test "any evening fits the screen" (
   before: Trust,
   after: Trust,
 ) {
-  flight = afternoon.fly(plans, weather, [0, 1, 2, 3, 4])
+  flight = afternoon.fly(plans, weather, lots_in_order)
   expect_fits(dusk(Report { words, answer, plans, weather, afternoon: flight }, before, after))
 }
 

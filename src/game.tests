@@ -1,7 +1,8 @@
 import random
-import ./basics { Ants, Hour, Plan, Rival, colonies, colony_count, day_count, hour_count, hours }
+import ./basics { Hour, Plan, Rival, colonies, colony_count, day_count, hour_count, hours }
 import ./pacts { Pact }
 import ./promises { Promise }
+import ./samples { spoken, word_breaking_plan }
 
 // One day's choices. Whatever is beyond the ants that are ready is cut off.
 data Move { promise: Promise, wanted: Plan }
@@ -105,7 +106,7 @@ test "the steady rival never breaks its word, whatever is whispered around it" {
     while not game.ledger.is_over() {
       promise = Promise.fly(20, Hour(rng.below(hour_count)))
       report =
-        game.play_day(promise, if rng.chance(0.7) { promise.plan() } else { [1; hour_count] })
+        game.play_day(promise, if rng.chance(0.7) { promise.plan() } else { word_breaking_plan })
       expect promises.kept_word(report.words, steady, report.plans[steady])
       if report.words.any(word => word.heard_by(steady) is :whisper(_)) { days_in_the_dark += 1 }
     }
@@ -206,12 +207,7 @@ fn Game.skip_day(edit self) {
 // under any forecast, so only its luck decides.
 fn Game.would_betray(self, temperament: Temperament) -> Bool {
   rival = @rival_who_is(temperament)
-  words: Words = per_colony(turn => Word {
-    promise: :fly(if turn == rival { 30 } else { 60 }, 0),
-    turn,
-    hidden_from: [false; colony_count],
-  })
-
+  words = spoken(per_colony(colony => Promise.fly(if colony == rival { 30 } else { 60 }, 0)))
   @rival_plan(rival, words)[1] > 0
 }
 
@@ -373,8 +369,7 @@ test "a rival weighs a plot by just the promises whose hours it and the player b
   game = Game.new(77)
   partner = game.rival_who_is(:eager)
   plot = Pact { partner, hour: 1 }
-  var words: Words =
-    per_colony(turn => Word { promise: :fly(60, 0), turn, hidden_from: [false; colony_count] })
+  var words = spoken([:fly(60, 0); colony_count])
   expect game.answer(words, plot) == :agrees(plot)
 
   // Going late only pays if the others feed the birds first.
@@ -393,7 +388,7 @@ fn for_each_offer(check: fn(Game, Pact, Report, Report)) {
     var game = Game.new(u64(seed)), rng = random.new(seed)
     while not game.ledger.is_over() {
       promise = Promise.fly(40, Hour(rng.below(3)))
-      plan: Plan = if rng.chance(0.85) { promise.plan() } else { [1; hour_count] }
+      plan: Plan = if rng.chance(0.85) { promise.plan() } else { word_breaking_plan }
       morning = copy game
       without = game.play_day(promise, plan)
       for partner in colonies[1..].filter(rival => pacts.can_ask(without.words, rival)) {

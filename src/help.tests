@@ -1,11 +1,13 @@
 // Holds what the help says against what the game does.
 import random
-import ./basics { Ants, Hour, colonies, colony_count, hour_count, per_colony }
+import ./basics { Ants, Hour, colonies, colony_count, hour_count }
 import ./commands
 import ./game { Game }
-import ./promises { Promise, Word, Words }
+import ./page { squeezed }
+import ./promises { Promise }
+import ./samples { spoken }
 
-fn says(phrase: Str) -> Bool { rules.words().list().join(" ").contains(phrase) }
+fn says(phrase: Str) -> Bool { squeezed(rules).contains(phrase) }
 
 expect says("You stood up those who released ants at your promised hour, if you gave that hour")
 expect says("if you gave that hour less than three quarters of the number you promised.")
@@ -47,7 +49,7 @@ test "any word that the help offers in place of a number is explained, and means
   first: Ants,
   promise: Promise,
 ) {
-  words: Words = per_colony(turn => Word { promise, turn, hidden_from: [false; colony_count] })
+  words = spoken([promise; colony_count])
   ready = max(hatched, max(first, promise.plan().sum()))
   listed = rules.cut_text("To promise:").1 else panic("the help ends with examples")
   var offered = Set<Text>()

@@ -1,8 +1,7 @@
-import ./basics { Lots, Plan, Plans, colonies, colony_count, day_count, hour_count }
+import ./basics { Plans, colonies, colony_count, day_count }
+import ./samples { home, lots_in_order }
 import ./weather { Weather }
 
-const lots_in_order: Lots = [0, 1, 2, 3, 4]
-const home: Plan = [0; hour_count]
 const fine = Weather { air: :sultry, rain_from: none, appetite: 50 }
 
 test "60 ants are ready on Monday, and the whole brood by Sunday" {

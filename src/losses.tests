@@ -1,6 +1,5 @@
 import ./basics { Counts, Lots, Swarm, colony_count }
-
-const lots_in_order: Lots = [0, 1, 2, 3, 4]
+import ./samples { lots_in_order }
 
 test "exact shares need no rounding" {
   expect share([100, 50, 0, 30, 20], 60, lots_in_order) == [30, 15, 0, 9, 6]

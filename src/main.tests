@@ -3,7 +3,7 @@ import random
 import shlex
 import server/scenarios { becomes_true, run_command, start_command }
 import ./basics { day_count }
-import ./page { expect_fits }
+import ./page { expect_fits, squeezed }
 import ./tool { printed, with_tool }
 
 const bold_week = "all at 2\nkeep\n".repeat(day_count)
@@ -43,7 +43,7 @@ test "the releases that are typed are the ones that fly, whatever was promised" 
   promise = each("40 at 2", "home")
   shown = printed(4, "{promise}\n10 at 1, 5 at 3, rest at 4\n")
   evening = shown.cut_text("Promised").1 else panic("Monday was played")
-  row = evening.lines()[1].words().list().join(" ")
+  row = squeezed(evening.lines()[1])
   expect row.starts_with("You {promise}") and row.contains(" 10 . 5 45 . . ")
 }
 

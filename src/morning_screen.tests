@@ -2,8 +2,9 @@ import random
 import ./basics { day_count, hour_count }
 import ./game { Game }
 import ./page { expect_fits }
-import ./promises { Promised, Word }
+import ./promises { Promised }
 import ./rivals { Call }
+import ./samples { spoken, word_breaking_plan }
 
 test "a whisper is shown without its hour" {
   expect announcement(Call { speaker: 3, heard: :fly(40, 2) })
@@ -118,7 +119,7 @@ test "every meeting warns of just those whose trust a kept flight would cost" {
       }
 
       played = Promise.fly(20, Hour(rng.below(hour_count)))
-      _ = game.play_day(played, if rng.chance(0.85) { played.plan() } else { [1; hour_count] })
+      _ = game.play_day(played, if rng.chance(0.85) { played.plan() } else { word_breaking_plan })
     }
   }
 
@@ -133,9 +134,9 @@ test "the example promise joins an hour that was called" {
 test "the trust table and the warning to one who hung back fit the screen" (trust: Trust) {
   expect_fits(trust_table(trust))
 
-  open = [false; 5]
-  var words: Words = [Word { promise: :fly(300, 0), turn: 0, hidden_from: open }; 5]
-  words[player] = Word { promise: :fly(300, 1), turn: 4, hidden_from: open }
+  var words = spoken([:fly(300, 0); colony_count])
+  words[player].promise = :fly(300, 1)
+  words[player].turn = colony_count
   warning = advice(words).join("\n")
   expect warning.contains("Wood, Meadow, Fire and Honeypot")
   expect_fits(warning)

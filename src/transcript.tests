@@ -5,7 +5,7 @@ import server/scenarios
 import ./basics { Colony, Hour, Plan, colonies, colony_count, day_count, hour_count, hours, player }
 import ./game { Game, Report }
 import ./pacts { Pact, can_ask }
-import ./page { expect_fits }
+import ./page { expect_fits, mentions, plain_lines, rows_under }
 import ./promises { Promise, Promised, Words }
 import ./rivals { Temperament }
 import ./tool { printed }
@@ -86,18 +86,6 @@ fn play(seed: Int, makes_offers: Bool) -> Week {
 
 fn for_each_week(check: fn(Week), makes_offers: Bool = false) {
   for seed in 0..100 { check(play(seed, makes_offers)) }
-}
-
-// The lines that aren't blank, without the spaces that line up their columns.
-fn plain_lines(text: Str) -> List<Text> {
-  text.lines().filter(line => not line.is_blank()).map(line => line.words().list().join(" "))
-}
-
-// The rows of a table that has one for each colony.
-fn rows_under(header: Str, screen: Str) -> List<Text> {
-  lines = plain_lines(screen)
-  at = lines.find_where(line => line == header) else panic("no \"{header}\" in:\n{screen}")
-  copy lines[at + 1..at + 1 + colony_count]
 }
 
 data Tally { nests: Int = 0, eaten: Int = 0, survived: Int = 0 }
@@ -504,9 +492,8 @@ test "in weeks with offers, each answer and its outcome are told, and the standi
   for_each_week(makes_offers: true, check: week => {
     expect_all_standings(week)
     for day in week.days {
-      about_offer = plain_lines(day.screen).filter(
-        line => [" agrees ", " refuses", "Pact for", "your plot"].any(sign => line.contains(sign))
-      )
+      about_offer = plain_lines(day.screen)
+        .filter(line => mentions(line, [" agrees ", " refuses", "Pact for", "your plot"]))
       expect about_offer == offer_lines(day.report)
       if day.report.answer is some(:agrees(Pact { partner, hour })) {
         outcomes.add(

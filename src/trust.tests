@@ -1,11 +1,7 @@
 import ./basics { Colony, Plans, colonies, colony_count, per_colony }
 import ./pacts { Answer, Pact }
-import ./promises { Promise, Word, Words }
-
-// The colonies speak in the order of their seats, and hide nothing.
-fn spoken(promises: [Promise; colony_count]) -> Words {
-  per_colony(turn => Word { promise: promises[turn], turn, hidden_from: [false; 5] })
-}
+import ./promises { Promise, Words }
+import ./samples { spoken }
 
 fn as_promised(words: Words) -> Plans { per_colony(colony => words[colony].promise.plan()) }
 

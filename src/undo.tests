@@ -1,7 +1,7 @@
 // Tries the rule, and then takes answers back, or tries to, through the real main.
 import random
 import server/scenarios
-import ./page { expect_fits }
+import ./page { expect_fits, mentions, plain_lines }
 import ./tool { printed }
 
 const taken_back = "You take that back."
@@ -53,16 +53,14 @@ test "the help explains undo" with scenarios {
 }
 
 // A line that has one of these shows what became of something that the player typed.
-const topics: List<Text> = [
+const topics: [Str] = [
   "You:", "You take", "your undo", "to take", "You have only", "The hours are", "didn't follow",
   "Promise a flight", "no pact", "told you no hour", "made your offer", " agrees ", " refuses",
 ]
 
-// Expects these replies, and the player's rows in the evenings' tables among them.
-fn expect_replies(seed: Int, input: Str, replies: [Text]) {
-  lines = printed(seed, input).lines().map(line => line.words().list().join(" "))
-  expect lines.filter(line => topics.any(topic => line.contains(topic)) or is_my_day(line))
-    == replies
+// The replies to these lines, and the player's rows in the evenings' tables among them.
+fn replies(seed: Int, input: Str) -> List<Text> {
+  plain_lines(printed(seed, input)).filter(line => mentions(line, topics) or is_my_day(line))
 }
 
 fn is_my_day(line: Str) -> Bool {
@@ -70,17 +68,17 @@ fn is_my_day(line: Str) -> Bool {
 }
 
 test "a slip is taken back, and the rivals follow the new promise" with scenarios {
-  expect_replies(77, "6 at 1\nundo\n60 at 1\nkeep\nquit\n", [
+  expect replies(77, "6 at 1\nundo\n60 at 1\nkeep\nquit\n") == [
     `You: "6 of ours fly at 1pm."`,
     taken_back,
     `You: "60 of ours fly at 1pm."`,
     "You 60 at 1pm 60 . . . . . 27 33 9",
-  ])
+  ]
 }
 
 test "before the first answer there is nothing to take back, and trying costs no undo"
     with scenarios {
-  expect_replies(5, "undo\n99 at 2\nundo\nhome\n  UNDO \n60 at 2\nkeep\nquit\n", [
+  expect replies(5, "undo\n99 at 2\nundo\nhome\n  UNDO \n60 at 2\nkeep\nquit\n") == [
     nothing_yet,
     "You have only 60 ants ready today.",
     nothing_yet,
@@ -88,72 +86,69 @@ test "before the first answer there is nothing to take back, and trying costs no
     taken_back,
     `You: "60 of ours fly at 2pm."`,
     "You 60 at 2pm . 60 . . . . 29 31 9",
-  ])
+  ]
 }
 
 test "an undo skips over asides and mistakes, and leaves no promise behind" with scenarios {
-  expect_replies(
-    7,
-    "60 at 2\ntrust\n70 at 2\nask Wood at 9\npact\nUndo\nkeep\nask Wood at 2\n60 at 5\nkeep\nquit\n",
-    [
-      `You: "60 of ours fly at 2pm."`,
-      "You have only 60 ants ready today.",
-      "The hours are 1pm to 6pm.",
-      "You have no pact today.",
-      taken_back,
-      `I didn't follow that. Type "help" for the rules.`,
-      "Promise a flight first.",
-      `You: "60 of ours fly at 5pm."`,
-      "You 60 at 5pm . . . . 60 . 0 0 0",
-    ],
-  )
+  input =
+    "60 at 2\ntrust\n70 at 2\nask Wood at 9\npact\nUndo\nkeep\nask Wood at 2\n60 at 5\nkeep\nquit\n"
+  expect replies(7, input) == [
+    `You: "60 of ours fly at 2pm."`,
+    "You have only 60 ants ready today.",
+    "The hours are 1pm to 6pm.",
+    "You have no pact today.",
+    taken_back,
+    `I didn't follow that. Type "help" for the rules.`,
+    "Promise a flight first.",
+    `You: "60 of ours fly at 5pm."`,
+    "You 60 at 5pm . . . . 60 . 0 0 0",
+  ]
 }
 
 test "a promise stands once a rival has agreed, but the next day's can be taken back"
     with scenarios {
-  expect_replies(77, "60 at 1\nask Honeypot at 2\nundo\npact\n40 at 3\nundo\nhome\nkeep\nquit\n", [
-    `You: "60 of ours fly at 1pm."`,
-    `Honeypot agrees to 2pm. Type "pact" to keep your side.`,
-    too_late,
-    "You 60 at 1pm . 60 . . . . 0 60 18",
-    `You: "40 of ours fly at 3pm."`,
-    taken_back,
-    `You: "We stay home today."`,
-  ])
+  expect replies(77, "60 at 1\nask Honeypot at 2\nundo\npact\n40 at 3\nundo\nhome\nkeep\nquit\n")
+    == [
+      `You: "60 of ours fly at 1pm."`,
+      `Honeypot agrees to 2pm. Type "pact" to keep your side.`,
+      too_late,
+      "You 60 at 1pm . 60 . . . . 0 60 18",
+      `You: "40 of ours fly at 3pm."`,
+      taken_back,
+      `You: "We stay home today."`,
+    ]
 }
 
 test "a promise and its offer stand once a rival has refused" with scenarios {
-  expect_replies(77, "60 at 1\nask Fire at 2\nundo\nask Wood at 1\nkeep\nquit\n", [
+  expect replies(77, "60 at 1\nask Fire at 2\nundo\nask Wood at 1\nkeep\nquit\n") == [
     `You: "60 of ours fly at 1pm."`,
     "Fire refuses, and will tell the others if you release any ants.",
     too_late,
     "You have made your offer for today.",
     "You 60 at 1pm 60 . . . . . 27 33 9",
-  ])
+  ]
 }
 
 test "a used undo is reported before any other reason, all week" with scenarios {
-  expect_replies(
-    3,
-    "60 at 3\nundo\nundo\n60 at 2\nundo\nask Wood at 2\nundo\npact\nall at 2\nundo\nkeep\nquit\n",
-    [
-      `You: "60 of ours fly at 3pm."`,
-      taken_back,
-      used_up,
-      `You: "60 of ours fly at 2pm."`,
-      used_up,
-      `Wood agrees to 2pm. Type "pact" to keep your side.`,
-      used_up,
-      "You 60 at 2pm . 60 . . . . 0 0 0",
-      `You: "100 of ours fly at 2pm."`,
-      used_up,
-      "You 100 at 2pm . 100 . . . . 100 0 0",
-    ],
-  )
+  input =
+    "60 at 3\nundo\nundo\n60 at 2\nundo\nask Wood at 2\nundo\npact\nall at 2\nundo\nkeep\nquit\n"
+  expect replies(3, input) == [
+    `You: "60 of ours fly at 3pm."`,
+    taken_back,
+    used_up,
+    `You: "60 of ours fly at 2pm."`,
+    used_up,
+    `Wood agrees to 2pm. Type "pact" to keep your side.`,
+    used_up,
+    "You 60 at 2pm . 60 . . . . 0 0 0",
+    `You: "100 of ours fly at 2pm."`,
+    used_up,
+    "You 100 at 2pm . 100 . . . . 100 0 0",
+  ]
 }
 
 test "the undo can be kept until Sunday" with scenarios {
-  expect_replies(16, "all at 1\nkeep\n".repeat(6) + "4 at 1\nundo\nall at 1\nkeep\n", [
+  expect replies(16, "all at 1\nkeep\n".repeat(6) + "4 at 1\nundo\nall at 1\nkeep\n") == [
     `You: "60 of ours fly at 1pm."`,
     "You 60 at 1pm 60 . . . . . 23 37 11",
     `You: "40 of ours fly at 1pm."`,
@@ -170,15 +165,12 @@ test "the undo can be kept until Sunday" with scenarios {
     taken_back,
     `You: "40 of ours fly at 1pm."`,
     "You 40 at 1pm 40 . . . . . 10 30 12",
-  ])
+  ]
 }
 
 test "an offer that no rival got to hear doesn't make the promise stand" with scenarios {
-  expect_replies(2, "60 at 2\nask Fire at 2\nundo\n", [
-    `You: "60 of ours fly at 2pm."`,
-    "Fire has told you no hour.",
-    taken_back,
-  ])
+  expect replies(2, "60 at 2\nask Fire at 2\nundo\n")
+    == [`You: "60 of ours fly at 2pm."`, "Fire has told you no hour.", taken_back]
 }
 
 // What is printed up to the question that follows these lines, or up to the verdict.
