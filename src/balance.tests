@@ -26,7 +26,7 @@ fn an_hour_later(promise: Promise) -> Promise {
 
 fn Style.choose(self, game: Game, edit rng: random.Rng) -> (Promise, Plan) {
   day = game.ledger.today()
-  steady = Temperament.steady.announce(game.view(player, game.meeting(none)), edit rng)
+  steady = Temperament.steady.announce(game.opening(), edit rng)
   promise: Promise = match self {
     :honest | :late_traitor | :liar => steady
     :hanger_back => an_hour_later(steady)
@@ -38,7 +38,14 @@ fn Style.choose(self, game: Game, edit rng: random.Rng) -> (Promise, Plan) {
     return (promise, an_hour_later(promise).plan())
   }
 
-  (promise, Temperament.steady.release(game.view(player, game.meeting(promise)), promise, edit rng))
+  (
+    promise,
+    Temperament.steady.release(
+      game.view(player, game.meeting(promise), :release),
+      promise,
+      edit rng,
+    ),
+  )
 }
 
 data Totals {

@@ -85,18 +85,34 @@ pub proof fn luck_ignores_the_score(one: Game, other: Game) {
   claim one.weather() == other.weather() and one.lots() == other.lots()
 }
 
-// What has been said so far this morning.
-pub type Meeting = [Word?; colony_count]
+// What a colony decides in a day.
+pub type Decision = promise | answer | release
 
-// What this colony knows, at this point in the meeting.
-pub fn Game.view(self, me: Colony, meeting: Meeting) -> View {
-  // It holds what this colony heard from the others, all of that, and nothing that it didn't hear.
+// Whether this colony's decision goes by what the speaker said.
+fn Decision.heeds(self, words: Words, me: Colony, speaker: Colony) -> Bool {
+  claim if self is :promise { result == (words[speaker].turn < words[me].turn) }
+  claim if self is :release { result }
+
+  match self {
+    :promise => words[speaker].turn < words[me].turn
+
+    // An answer that went by an hour that was kept from the player could give that hour away.
+    :answer => words[speaker].heard_by(player) is not :whisper(_)
+    :release => true
+  }
+}
+
+// What this colony knows when it makes this decision.
+pub fn Game.view(self, me: Colony, words: Words, decision: Decision) -> View {
+  // It holds what this colony heard from those it heeds, all of that, and nothing else.
   claim every call in result.calls {
-    call.speaker != me and meeting[call.speaker] is some(word) and call.heard == word.heard_by(me)
+    call.speaker != me
+      and decision.heeds(words, me, call.speaker)
+      and call.heard == words[call.speaker].heard_by(me)
   }
 
   claim every other in 0..colony_count {
-    if other != me and meeting[other] is not none {
+    if other != me and decision.heeds(words, me, other) {
       result.calls.any(call => call.speaker == other)
     }
   }
@@ -113,15 +129,17 @@ pub fn Game.view(self, me: Colony, meeting: Meeting) -> View {
     forecast: @forecast(),
     days_ahead: @days_ahead(),
     trust: @trust,
-    calls: @calls(me, overheard(meeting, me)),
+    calls: @calls(me, overheard(words, me, decision)),
   }
 }
 
-// Each colony's announcement, as this listener got it.
+// Each announcement that the listener heeds, as it got it.
 type Overheard = [Heard?; colony_count]
 
-fn overheard(meeting: Meeting, listener: Colony) -> Overheard {
-  per_colony(speaker => meeting[speaker]?.heard_by(listener))
+fn overheard(words: Words, listener: Colony, decision: Decision) -> Overheard {
+  per_colony(speaker => {
+    if decision.heeds(words, listener, speaker) { words[speaker].heard_by(listener) } else { none }
+  })
 }
 
 // The others' announcements, in the order in which they were made.
@@ -130,87 +148,111 @@ fn Game.calls(self, me: Colony, heard: Overheard) -> List<Call> {
   others.filter_map(speaker => Call { speaker, heard: try heard[speaker] })
 }
 
-// No rival has promised more ants than it has ready.
-spec fn Game.can_be_honored(self, meeting: Meeting) -> Bool {
-  every rival in 1..colony_count {
-    if meeting[rival] is some(word) and word.promise is :fly(ants, _) {
-      ants <= @ledger.ready(rival)
-    }
-  }
+// This colony chose its promise from what it had heard before its turn, and whispered by the rules.
+spec fn Game.spoke_in_turn(self, speaker: Colony, words: Words) -> Bool {
+  word = words[speaker]
+  (speaker == player or word.promise == @rival_promise(speaker, words))
+    and word.hidden_from == @kept_in_dark(speaker, word.promise, words)
 }
 
-// The part of the meeting that came before this turn.
-spec fn said_before(meeting: Meeting, turn: Int) -> Meeting {
-  per_colony(at => if meeting[at] is some(word) and word.turn < turn { word } else { none })
-}
-
-// Each rival chose its promise from what had been said before its turn, whispers and all.
-spec fn Game.was_held_in_turn(self, meeting: Meeting) -> Bool {
-  every speaker in 0..colony_count {
-    if meeting[speaker] is some(word) {
-      so_far = said_before(meeting, word.turn)
-      (speaker == player or word.promise == @rival_promise(speaker, so_far))
-        and word.hidden_from == @kept_in_dark(speaker, word.promise, so_far)
-    }
-  }
-}
-
-// Whoever has spoken was heard in full by every member of its circle.
-spec fn Game.is_open_within_circles(self, meeting: Meeting) -> Bool {
+// Every member of a circle heard every other in full.
+spec fn Game.is_open_within_circles(self, words: Words) -> Bool {
   every circle in @trust.circles() {
     every speaker in circle {
-      every listener in circle {
-        if meeting[speaker] is some(word) { word.heard_by(listener) is not :whisper(_) }
-      }
+      every listener in circle { words[speaker].heard_by(listener) is not :whisper(_) }
     }
   }
 }
 
-// The colonies speak in turn. Without the player's promise, it stops at the player's turn.
-pub fn Game.meeting(self, players_promise: Promise?) -> Meeting {
-  claim @can_be_honored(result)
-  claim @was_held_in_turn(result)
-  claim @is_open_within_circles(result)
-  claim if result[player] is some(word) { players_promise == word.promise }
+// What the player knows when its turn comes.
+pub fn Game.opening(self) -> View { @view(player, @take_turns(none), :promise) }
 
-  var meeting: Meeting = [none; colony_count]
+// What every colony says this morning, if the player promises this.
+pub fn Game.meeting(self, players_promise: Promise) -> Words {
+  claim result[player].promise == players_promise
+  claim every colony in 0..colony_count { result[colony] == @take_turns(players_promise)[colony] }
+
+  @take_turns(players_promise)
+}
+
+// Holds a colony's place until it speaks. Its turn is after all of theirs, so no promise heeds it.
+const blank = Word { promise: :stay_home, turn: colony_count, hidden_from: [false; colony_count] }
+
+// The colonies speak in turn. Without the player's promise, it stops at the player's turn.
+fn Game.take_turns(self, players_promise: Promise?) -> Words {
+  claim if players_promise is some(promise) { result[player].promise == promise }
+  claim every speaker in 0..colony_count {
+    if players_promise is not none or result[speaker].turn < result[player].turn {
+      @spoke_in_turn(speaker, result)
+    }
+  }
+
+  claim @is_open_within_circles(result)
+  claim every rival in 1..colony_count {
+    result[rival].promise.plan().sum() <= @ledger.ready(rival)
+  }
+
+  var words: Words = [blank; colony_count]
   order = @shuffled_colonies(:speaking_order)
   for turn, speaker in order {
     // Everyone who has spoken had an earlier turn, so a new word leaves their choices as they were.
-    invariant @was_held_in_turn(meeting)
     invariant every at in 0..colony_count {
-      if meeting[at] is some(word) { 0 <= word.turn < turn and order[word.turn] == at }
+      words[at] == blank or (0 <= words[at].turn < turn and order[words[at].turn] == at)
     }
+
+    invariant every earlier in 0..turn { words[order[earlier]].turn == earlier }
+    invariant every at in 0..colony_count {
+      if words[at].turn < turn { @spoke_in_turn(at, words) }
+    }
+
+    invariant if words[player].turn < turn { players_promise == words[player].promise }
 
     promise = if speaker == player {
-      players_promise else return meeting
+      players_promise else return words
     } else {
-      @rival_promise(speaker, meeting)
+      @rival_promise(speaker, words)
     }
 
-    spec so_far = meeting
-    meeting[speaker] = Word { promise, turn, hidden_from: @kept_in_dark(speaker, promise, meeting) }
+    spec so_far = words
+    words[speaker] = Word { promise, turn, hidden_from: @kept_in_dark(speaker, promise, words) }
 
-    // The new word is in nobody's past. Saying so keeps the proof about turns quick.
-    prove so_far[speaker] is none
-    prove said_before(meeting, turn) == so_far
+    // The new word is in nobody's past.
+    prove so_far[speaker] == blank
     prove every at in 0..colony_count {
-      if so_far[at] is some(word) {
-        said_before(meeting, word.turn) == said_before(so_far, word.turn)
+      if words[at].turn <= turn {
+        overheard(words, at, :promise) == overheard(so_far, at, :promise)
       }
+    } by {
+      only_earlier_words_count(at, words, so_far)
     }
   }
 
-  meeting
+  prove every at in 0..colony_count { words[at].turn < colony_count }
+  words
 }
 
-fn Game.rival_promise(self, rival: Colony, so_far: Meeting) -> Promise {
+// The same colonies spoke before the listener in both meetings, and it heard the same from them.
+// The meetings may differ in hours that were kept from it, and in all that came later.
+spec fn sound_alike(one: Words, other: Words, listener: Colony) -> Bool {
+  every speaker in 0..colony_count {
+    is_earlier = one[speaker].turn < one[listener].turn
+    is_earlier == (other[speaker].turn < other[listener].turn)
+      and (not is_earlier or one[speaker].heard_by(listener) == other[speaker].heard_by(listener))
+  }
+}
+
+proof fn only_earlier_words_count(listener: Colony, one: Words, other: Words) {
+  require sound_alike(one, other, listener)
+  claim overheard(one, listener, :promise) == overheard(other, listener, :promise)
+}
+
+fn Game.rival_promise(self, rival: Colony, words: Words) -> Promise {
   claim if result is :fly(ants, _) { ants <= @ledger.ready(rival) }
   claim never uses Game.weather
   claim never uses Forecast.draw_weather
 
   var rng = @dice(:promise, @ledger.today(), rival)
-  @temperament(rival).announce(@view(rival, so_far), edit rng)
+  @temperament(rival).announce(@view(rival, words, :promise), edit rng)
 }
 
 // Those whom the speaker shuns. If it joins an hour that was whispered to it, it keeps that secret
@@ -219,11 +261,11 @@ fn Game.kept_in_dark(
   self,
   speaker: Colony,
   promise: Promise,
-  meeting: Meeting,
+  words: Words,
 ) -> [Bool; colony_count] {
   claim every listener in 0..colony_count {
-    keeps_a_secret = any said in meeting {
-      said is some(word)
+    keeps_a_secret = any word in words {
+      word.turn < words[speaker].turn
         and word.heard_by(speaker) is :fly(_, hour)
         and promise.hour() == hour
         and word.hidden_from[listener]
@@ -233,8 +275,8 @@ fn Game.kept_in_dark(
     result[listener] == (is_outsider and (@trust.shunned_by(speaker)[listener] or keeps_a_secret))
   }
 
-  joined = meeting
-    .filter_map(said => said)
+  joined = words
+    .filter(word => word.turn < words[speaker].turn)
     .filter(word => word.heard_by(speaker) is :fly(_, hour) and promise.hour() == hour)
   shunned = @trust.shunned_by(speaker)
   circle = @trust.circle_of(speaker)
@@ -244,19 +286,6 @@ fn Game.kept_in_dark(
   })
 }
 
-pub fn Game.words(self, players_promise: Promise) -> Words {
-  claim result[player].promise == players_promise
-  claim every colony in 0..colony_count { @meeting(players_promise)[colony] == result[colony] }
-  claim every rival in 1..colony_count {
-    result[rival].promise.plan().sum() <= @ledger.ready(rival)
-  }
-
-  meeting = @meeting(players_promise)
-  per_colony(colony => meeting[colony] else panic("everyone speaks once the player has"))
-}
-
-fn whole_meeting(words: Words) -> Meeting { per_colony(colony => words[colony]) }
-
 // A rival's releases follow from the morning alone. Nobody's releases are among the arguments.
 fn Game.rival_plan(self, rival: Colony, words: Words) -> Plan {
   claim result.sum() <= words[rival].promise.plan().sum()
@@ -264,22 +293,16 @@ fn Game.rival_plan(self, rival: Colony, words: Words) -> Plan {
   claim never uses Forecast.draw_weather
 
   var rng = @dice(:plan, @ledger.today(), rival)
-  view = @view(rival, whole_meeting(words))
+  view = @view(rival, words, :release)
   @temperament(rival).release(view, words[rival].promise, edit rng)
 }
 
-// The listener heard the same in both meetings. They may differ in hours that were kept from it.
-spec fn sound_alike(one: Meeting, other: Meeting, listener: Colony) -> Bool {
-  every speaker in 0..colony_count {
-    one[speaker]?.heard_by(listener) == other[speaker]?.heard_by(listener)
-  }
-}
-
 // Moving an hour that was whispered away from a colony changes nothing that it knows or promises.
-pub proof fn whispers_do_not_sway_promises(game: Game, me: Colony, one: Meeting, other: Meeting) {
+// Nor does anything that's said after its turn.
+pub proof fn whispers_do_not_sway_promises(game: Game, me: Colony, one: Words, other: Words) {
   require not game.ledger.is_over(), sound_alike(one, other, me)
-  claim if game.view(me, one) returns first {
-    if game.view(me, other) returns second { first == second }
+  claim if game.view(me, one, :promise) returns first {
+    if game.view(me, other, :promise) returns second { first == second }
   }
 
   claim if me != player {
@@ -289,26 +312,25 @@ pub proof fn whispers_do_not_sway_promises(game: Game, me: Colony, one: Meeting,
   }
 }
 
-// Nor does it change what a rival releases.
+// Moving such an hour doesn't change what a rival knows after the meeting, or what it releases.
 pub proof fn whispers_do_not_sway_releases(game: Game, rival: Colony, one: Words, other: Words) {
   require not game.ledger.is_over(), rival != player, one[rival].promise == other[rival].promise
   require every speaker in 0..colony_count {
     one[speaker].heard_by(rival) == other[speaker].heard_by(rival)
   }
 
+  claim if game.view(rival, one, :release) returns first {
+    if game.view(rival, other, :release) returns second { first == second }
+  }
+
   claim if game.rival_plan(rival, one) returns first {
     if game.rival_plan(rival, other) returns second { first == second }
   }
 
-  prove overheard(whole_meeting(one), rival) == overheard(whole_meeting(other), rival)
+  prove overheard(one, rival, :release) == overheard(other, rival, :release)
 }
 
-// The meeting without the announcements whose hours were kept from the player.
-fn open_to_player(words: Words) -> Meeting {
-  per_colony(at => if words[at].heard_by(player) is :whisper(_) { none } else { words[at] })
-}
-
-// The rival leaves out the hours that were kept from the player, or its answer could reveal them.
+// What the rival says to the player's offer.
 pub fn Game.answer(self, words: Words, offer: Pact) -> Answer {
   require pacts.can_ask(words, offer.partner)
   claim never uses Game.weather
@@ -326,7 +348,7 @@ pub fn Game.answer(self, words: Words, offer: Pact) -> Answer {
   }
 
   :fly(players_ants, _) = words[player].promise else panic("an offer needs a promised flight")
-  view = @view(offer.partner, open_to_player(words))
+  view = @view(offer.partner, words, :answer)
   @temperament(offer.partner).answer(view, words[offer.partner].promise, offer, players_ants)
 }
 
@@ -351,13 +373,15 @@ pub proof fn whispers_do_not_sway_answers(
       if game.answer(other, offer) returns second { first == second }
     }
   }
+
+  prove overheard(one, offer.partner, :answer) == overheard(other, offer.partner, :answer)
 }
 
 // Takes the player's promise, releases and any offer, and only then reveals the others' releases.
 pub fn Game.play_day(edit self, promise: Promise, plan: Plan, offer: Pact? = none) -> Report {
   require not @ledger.is_over(), plan.sum() <= @ledger.ready(player)
   claim result.plans[player] == plan and result.words[player].promise == promise
-  claim result.words == (old self).words(promise)
+  claim result.words == (old self).meeting(promise)
   claim match offer {
     some(pact) => result.answer == (old self).answer(result.words, pact)
     none => result.answer is none
@@ -392,7 +416,7 @@ pub fn Game.play_day(edit self, promise: Promise, plan: Plan, offer: Pact? = non
   claim @ledger.is_day_after(old @ledger, result.afternoon)
   claim @trust == (old @trust).after(result.words, result.plans, result.answer)
 
-  words = @words(promise)
+  words = @meeting(promise)
   var plans: Plans = [plan; colony_count]
   for rival in 1..colony_count { plans[rival] = @rival_plan(rival, words) }
 

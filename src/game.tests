@@ -52,13 +52,14 @@ test "the player's releases change neither the rivals' nor the weather" (
 
 test "what was said before the player's turn stays said" (seed: u64, promise: Promise) {
   game = Game.new(seed)
-  words = game.words(promise)
-  for colony, said in game.meeting(none) {
-    if words[colony].turn < words[player].turn {
-      expect said == words[colony]
-    } else {
-      expect said is none
-    }
+  words = game.meeting(promise)
+  earlier = colonies.sorted_by(colony => words[colony].turn).first_items(words[player].turn)
+  expect game.opening().calls
+    == earlier.map(speaker => Call { speaker, heard: words[speaker].heard_by(player) })
+
+  stopped = game.take_turns(none)
+  for colony in colonies {
+    expect stopped[colony] == if earlier.has(colony) { words[colony] } else { blank }
   }
 }
 
@@ -293,15 +294,17 @@ test "nothing that the morning shows gives better odds on the weather than the f
 }
 
 test "a rival that's shunned hears how many will fly, but not when" {
-  var meeting: Meeting = [none; colony_count]
-  meeting[player] = Word {
+  var words: Words = [blank; colony_count]
+  words[player] = Word {
     promise: :fly(50, 2),
     turn: 0,
     hidden_from: [false, false, false, true, false],
   }
 
-  expect Game.new(1).view(2, meeting).calls == [Call { speaker: player, heard: :fly(50, 2) }]
-  expect Game.new(1).view(3, meeting).calls == [Call { speaker: player, heard: :whisper(50) }]
+  expect Game.new(1).view(2, words, :promise).calls
+    == [Call { speaker: player, heard: :fly(50, 2) }]
+  expect Game.new(1).view(3, words, :promise).calls
+    == [Call { speaker: player, heard: :whisper(50) }]
 }
 
 // A Monday on which the colonies of each side are friends, and some have a grudge against others.
@@ -326,7 +329,7 @@ test "one who joins a whispered hour tells all of its circle, and keeps the secr
   for seed in 0..1000 {
     var sides = [0; colony_count]
     for edit side in sides { side = rng.below(3) }
-    words = game_with_sides(u64(seed), sides, edit rng).words(:fly(40, Hour(rng.below(2))))
+    words = game_with_sides(u64(seed), sides, edit rng).meeting(:fly(40, Hour(rng.below(2))))
     for speaker, word in words {
       hour = word.promise.hour() else continue
       joined = words.filter(
@@ -349,15 +352,11 @@ test "one who joins a whispered hour tells all of its circle, and keeps the secr
 }
 
 test "a colony that joins a whispered hour keeps the secret" {
-  var meeting: Meeting = [none; colony_count]
-  meeting[1] = Word {
-    promise: :fly(50, 2),
-    turn: 0,
-    hidden_from: [true, false, false, false, false],
-  }
+  var words: Words = [blank; colony_count]
+  words[1] = Word { promise: :fly(50, 2), turn: 0, hidden_from: [true, false, false, false, false] }
 
-  expect Game.new(1).kept_in_dark(2, :fly(40, 2), meeting) == [true, false, false, false, false]
-  expect Game.new(1).kept_in_dark(2, :fly(40, 4), meeting) == [false; colony_count]
+  expect Game.new(1).kept_in_dark(2, :fly(40, 2), words) == [true, false, false, false, false]
+  expect Game.new(1).kept_in_dark(2, :fly(40, 4), words) == [false; colony_count]
 }
 
 fn Game.rival_who_is(self, temperament: Temperament) -> Rival {

@@ -87,7 +87,7 @@ fn Session.ask<T: Owned>(
 
 // Shows what is said before the player's turn, and returns it.
 fn open_meeting(game: Game) -> List<Call> {
-  earlier = game.view(player, game.meeting(none)).calls
+  earlier = game.opening().calls
   show(
     if earlier.is_empty() {
       "The colonies meet, and you speak first."
@@ -121,12 +121,10 @@ fn Session.ask_promise(self, earlier: [Call]) -> Promise {
   ready = @game.ledger.ready(player)
   question = morning_screen.promise_question(ready, earlier)
   last_answer: LastAnswer = if @game.ledger.today() == 0 { :nothing } else { :release }
-  promise = @ask(question, last_answer, line => commands.parse_promise(line, ready))
-  show(morning_screen.replies(@game, promise))
-  promise
+  @ask(question, last_answer, line => commands.parse_promise(line, ready))
 }
 
-// Asks what the player releases, and gets the answer to any offer that it makes first.
+// Shows the replies to this promise, and asks what the player releases. It may make an offer first.
 fn Session.ask_releases(self, promise: Promise) -> Choices {
   claim if succeeds {
     result.promise == promise
@@ -164,9 +162,11 @@ fn Session.ask_releases(self, promise: Promise) -> Choices {
     was_used == @is_undo_used and last_answer == if Game.answer called { :offer } else { :promise }
   }
 
+  words = @game.meeting(promise)
+  show(morning_screen.replies(words))
+
   question = `What do you secretly release? ("keep" your word, "20 at 3, rest at 4", "home")`
   ready = @game.ledger.ready(player)
-  words = @game.words(promise)
   var exchange: Exchange? = none
   loop {
     invariant Game.answer.calls.size == if exchange is none { 0 } else { 1 }

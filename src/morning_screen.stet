@@ -4,7 +4,7 @@ import ./basics {
 }
 import ./game { Game, Report }
 import ./pacts { Answer, can_ask }
-import ./promises { Heard, Promise, Words, kept_word }
+import ./promises { Heard, Words, kept_word }
 import ./rivals { Call }
 import ./trust { Level, Trust, circle_level, is_hanging_back }
 import ./weather { appetite_spread }
@@ -12,6 +12,7 @@ import ./wording { clock, columns, day_name, heading, name, names }
 
 pub fn dawn(game: Game, past: [Report]) -> Text {
   // Nobody has spoken yet.
+  claim never uses Game.opening
   claim never uses Game.meeting
 
   today = game.ledger.today()
@@ -130,18 +131,19 @@ pub fn promise_question(ready: Ants, earlier: [Call]) -> Text {
 }
 
 // The player's own word, and what the colonies that speak after it say.
-pub fn replies(game: Game, promise: Promise) -> Text {
-  words = game.words(promise)
+pub fn replies(words: Words) -> Text {
   word = words[player]
-  calls = game.view(player, game.meeting(promise)).calls
-  var lines =
-    [Call { speaker: player, heard: word.heard_by(player) }].map(call => announcement(call))
+  var lines: List<Text> = [announcement(Call { speaker: player, heard: word.heard_by(player) })]
   shunned = colonies.filter(colony => word.heard_by(colony) is :whisper(_))
   if not shunned.is_empty() {
     lines.push("            You keep the hour from {names(shunned)}.")
   }
 
-  for call in calls[word.turn..] { lines.push(announcement(call)) }
+  later = colonies.filter(colony => words[colony].turn > word.turn)
+  for speaker in later.sorted_by(colony => words[colony].turn) {
+    lines.push(announcement(Call { speaker, heard: words[speaker].heard_by(player) }))
+  }
+
   lines += advice(words)
 
   if colonies[1..].first_where(rival => can_ask(words, rival)) is some(first)

@@ -2,7 +2,7 @@ import random
 import ./basics { day_count, hour_count }
 import ./game { Game }
 import ./page { expect_fits }
-import ./promises { Promised }
+import ./promises { Promise, Promised }
 import ./rivals { Call }
 import ./samples { spoken, word_breaking_plan }
 
@@ -53,7 +53,7 @@ test "the player is excused from flying just when staying home keeps its word" (
 ) {
   var game = Game.new(seed)
   promise = Promise.fly(20, hour)
-  is_excused = replies(game, promise).contains("Nobody else promised")
+  is_excused = replies(game.meeting(promise)).contains("Nobody else promised")
   expect record([game.play_day(promise, [0; 6])], player) == if is_excused { "." } else { "X" }
 }
 
@@ -67,7 +67,7 @@ test "an excused player stays home without blame, and is warned of just those wh
   for does_lie in lies {
     for hour in hours {
       promise = Promise.fly(20, hour)
-      before_hint = replies(game, promise).cut_text("You may offer").0
+      before_hint = replies(game.meeting(promise)).cut_text("You may offer").0
       told = before_hint.cut_text("Nobody else promised").1 else continue
       expect told.contains("without blame")
 
@@ -98,7 +98,8 @@ test "every meeting warns of just those whose trust a kept flight would cost" {
     while not game.ledger.is_over() {
       for hour in hours {
         promise = Promise.fly(Promised(rng.between(1, game.ledger.ready(player))), hour)
-        warning = replies(game, promise).lines().first_where(line => line.contains("annoy")) else ""
+        warning =
+          replies(game.meeting(promise)).lines().first_where(line => line.contains("annoy")) else ""
 
         var flew = copy game
         words = flew.play_day(promise, promise.plan()).words

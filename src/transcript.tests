@@ -21,7 +21,7 @@ data Week { days: List<PlayedDay>, end: Game, last_screen: Text }
 fn choose(game: Game, edit rng: random.Rng) -> (Promise, Plan) {
   ready = game.ledger.ready(player)
   promise = if rng.chance(0.8) {
-    Temperament.steady.announce(game.view(player, game.meeting(none)), edit rng)
+    Temperament.steady.announce(game.opening(), edit rng)
   } else {
     Promise.fly(Promised(rng.between(1, ready)), Hour(rng.below(hour_count)))
   }
@@ -61,10 +61,10 @@ fn play(seed: Int, makes_offers: Bool) -> Week {
     typed.add("{promise_in_words(promise)}\n")
 
     var plan = copy usual_plan, releases = releases_in_words(promise, usual_plan)
-    offer = if makes_offers { choose_offer(game.words(promise), edit rng) } else { none }
+    offer = if makes_offers { choose_offer(game.meeting(promise), edit rng) } else { none }
     if offer is some(pact) {
       typed.add("ask {names[pact.partner]} at {pact.hour + 1}\n")
-      if game.answer(game.words(promise), pact) is :agrees(_) and rng.chance(0.6) {
+      if game.answer(game.meeting(promise), pact) is :agrees(_) and rng.chance(0.6) {
         plan = [0; hour_count]
         plan[pact.hour] = promise.plan().sum()
         releases = "pact"
