@@ -3,7 +3,7 @@ import random
 import ./basics { Ants, Hour, colonies, colony_count, hour_count }
 import ./commands
 import ./game { Game }
-import ./page { squeezed }
+import ./page { expect_fits, squeezed }
 import ./promises { Promise }
 import ./samples { spoken }
 
@@ -61,4 +61,8 @@ test "any word that the help offers in place of a number is explained, and means
   }
 
   expect offered.has("rest") and offered.has("all")
+}
+
+test "the help and each mistake fit the screen" (mistake: commands.Mistake) {
+  expect_fits("{introduction}\n{rules}\n{mistake.message()}")
 }

@@ -1,4 +1,4 @@
-// Plays offers, and what comes of them, through the real main.
+// Seeded weeks with offers, and what comes of them, through the real main.
 import server/scenarios
 import ./page { mentions, rows_under }
 import ./tool { printed }
@@ -162,4 +162,18 @@ test "an offer needs a promised flight" with scenarios {
   shown = printed(77, "ask Wood at 1\nhome\nask Wood at 1\nkeep\n40 at 2\nask Wood at 2\nquit\n")
   expect news(shown)
     == ["Promise a flight first.", "Promise a flight first.", "Wood has told you no hour."]
+}
+
+test "a pact binds a player who was told that it may stay home without blame" with scenarios {
+  shown = printed(3, "60 at 6\nask Wood at 2\nhome\ntrust\nquit\n")
+  expect shown.contains("Nobody else promised 6pm, so you may stay home without blame.")
+  expect shown.contains("""
+    Pact for 2pm: you broke it, and Wood kept it.
+    You have lost the trust of Wood.
+    """)
+  expect shown.contains("""
+      You           0      300      0         0  .
+      Wood          0      300      0         0  +     distrust (-5)
+      Meadow        0      300      0         0  +     open (0)
+    """)
 }
