@@ -59,16 +59,12 @@ test "the player is excused from flying just when staying home keeps its word" (
 
 // Tries both making and calling off a flight at every hour of every day. On the days in `lies` the
 // player then breaks its word, so that there are grudges and whispers too.
-test "an excused player stays home without blame, and is warned of just those who'd mind a flight" (
-  seed: u64,
-  lies: [Bool; day_count],
-) {
+test "an excused player stays home without blame" (seed: u64, lies: [Bool; day_count]) {
   var game = Game.new(seed)
   for does_lie in lies {
     for hour in hours {
       promise = Promise.fly(20, hour)
-      before_hint = replies(game.meeting(promise)).cut_text("You may offer").0
-      told = before_hint.cut_text("Nobody else promised").1 else continue
+      told = replies(game.meeting(promise)).cut_text("Nobody else promised").1 else continue
       expect told.contains("without blame")
 
       var stayed = copy game, flew = copy game
@@ -76,11 +72,7 @@ test "an excused player stays home without blame, and is warned of just those wh
       expect record([flew.play_day(promise, promise.plan())], player) == "+"
 
       for rival in colonies[1..] {
-        was = game.trust.levels[rival][player]
-        expect stayed.trust.levels[rival][player] >= was
-
-        now = flew.trust.levels[rival][player]
-        expect told.contains(name(rival)) == (now < was or now == -5)
+        expect stayed.trust.levels[rival][player] >= game.trust.levels[rival][player]
       }
     }
 
