@@ -50,16 +50,23 @@ pub fn Promise.plan(self) -> Plan {
   plan
 }
 
-// Promises are loose. The promised hour needs three quarters of the promised number, and three
-// quarters of all that the colony releases that day. It's the releases that count, even if rain
-// then keeps the ants at home.
+// Promises are loose, and this is how loose.
+fn reaches_three_quarters(part: Int, whole: Int) -> Bool { 4 * part >= 3 * whole }
+
+// Whether the promised hour got too few of the promised number.
+pub fn Promise.falls_short(self, plan: Plan) -> Bool {
+  self is :fly(ants, hour) and not reaches_three_quarters(plan[hour], ants)
+}
+
+// The promised hour needs three quarters of the promised number, and three quarters of all that the
+// colony releases that day. It's the releases that count, even if rain then keeps the ants at home.
 pub fn Promise.is_kept_by(self, plan: Plan) -> Bool {
   claim if plan == @plan() { result }
   claim if self is :fly(_, hour) and plan[hour] == 0 { not result }
 
   match self {
     :stay_home => plan.sum() == 0
-    :fly(ants, hour) => 4 * plan[hour] >= 3 * max(ants, plan.sum())
+    :fly(_, hour) => not @falls_short(plan) and reaches_three_quarters(plan[hour], plan.sum())
   }
 }
 

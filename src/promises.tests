@@ -8,6 +8,12 @@ test "a promise to fly has a quarter of slack" {
   expect not promise.is_kept_by([0, 0, 0, 100, 0, 0])
 }
 
+test "only the number at the promised hour makes a promise fall short" {
+  expect Promise.fly(100, 2).falls_short([0, 0, 74, 26, 0, 0])
+  expect not Promise.fly(100, 2).falls_short([0, 0, 75, 200, 0, 0])
+  expect not Promise.stay_home.falls_short([1, 0, 0, 0, 0, 0])
+}
+
 test "a token flight at the promised hour doesn't cover a large one later" {
   expect not Promise.fly(1, 2).is_kept_by([0, 0, 1, 100, 0, 0])
 }

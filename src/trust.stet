@@ -46,25 +46,23 @@ pub fn conduct(words: Words, plans: Plans, observer: Colony, subject: Colony) ->
   }
 
   promise = words[subject].promise
-  were_we_there = promise.hour() is some(at) and plans[observer][at] > 0
-  if not kept_word(words, subject, plans[subject]) {
-    fell_short = promise is :fly(ants, at) and 4 * plans[subject][at] < 3 * ants
-    return if (were_we_there and fell_short) or follows(plans[observer], plans[subject]) {
-      :let_us_down
-    } else {
-      :lied
-    }
+  theirs = plans[subject]
+  ours = plans[observer]
+  were_we_there = promise.hour() is some(at) and ours[at] > 0
+  if not kept_word(words, subject, theirs) {
+    were_we_stood_up = were_we_there and promise.falls_short(theirs)
+    return if were_we_stood_up or follows(theirs, ours) { :let_us_down } else { :lied }
   }
 
   hour = promise.hour() else return :stayed_out
-  if plans[subject][hour] > 0 and is_hanging_back(words, observer, subject) { return :hung_back }
-  if plans[subject][hour] < serious_flight { return :stayed_out }
+  if theirs[hour] > 0 and is_hanging_back(words, observer, subject) { return :hung_back }
+  if theirs[hour] < serious_flight { return :stayed_out }
   if were_we_there { :flew_beside } else { :flew_apart }
 }
 
 // Whether they released ants an hour after some of ours.
-fn follows(ours: Plan, theirs: Plan) -> Bool {
-  hours[1..].any(hour => ours[hour - 1] > 0 and theirs[hour] > 0)
+fn follows(theirs: Plan, ours: Plan) -> Bool {
+  hours[1..].any(hour => theirs[hour] > 0 and ours[hour - 1] > 0)
 }
 
 pub fn is_hanging_back(words: Words, leader: Colony, follower: Colony) -> Bool {
@@ -254,7 +252,7 @@ pub fn Trust.circles(self) -> List<List<Colony>> {
   circles
 }
 
-// Tries every group of these colonies, of which there are at most 32.
+// Tries every group of these colonies. Each bit of `members` says whether one colony is in it.
 fn Trust.strongest_circle(self, candidates: [Colony]) -> List<Colony>? {
   claim if result is some(circle) {
     every colony in circle { candidates.has(colony) }
@@ -264,9 +262,18 @@ fn Trust.strongest_circle(self, candidates: [Colony]) -> List<Colony>? {
     1 << colony_count,
     members => candidates.filter(colony => (members >> colony) & 1 == 1),
   )
-  groups
-    .filter(group => @can_form_circle(group))
-    .max_by(group => (group.size, group.sum(a => group.sum(b => @levels[a][b]))))
+  groups.filter(group => @can_form_circle(group)).max_by(group => @strength(group))
+}
+
+// The larger group is the stronger, and then the one with more trust among its members. If those
+// tie, the last colony in the `trust` table that's in just one of the groups loses it for its
+// group. So no two groups are equally strong.
+fn Trust.strength(self, group: [Colony]) -> (Int, Int, Int) {
+  warmth = group.sum(a => group.sum(b => @levels[a][b]))
+
+  // Each colony weighs more here than all of those before it together.
+  lateness = group.sum(colony => 1 << colony)
+  (group.size, warmth, -lateness)
 }
 
 fn Trust.can_form_circle(self, group: [Colony]) -> Bool {
