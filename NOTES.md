@@ -17,10 +17,11 @@ None.
 - **Hidden hours.** No warning, and no answer to an offer, gives away an hour that was kept from me.
   Moving such an hour, still kept from the same colonies, changes neither.
 - **Circles.** Everyone in my circle hears my hour, and I hear theirs.
-- **Trust.** A pact is a word to the partner alone, and everyone else judges only the public promise.
-  Keeping a word is never taken for a lie, and breaking one never earns trust. Staying home without
-  breaking a word costs no trust, and nor does keeping a pact with the partner. A broken word costs
-  me 5 only with those whom I stood up or flew an hour behind, or with a partner whose pact I broke.
+- **Trust.** A pact is a word to the partner alone, and everyone else judges only the public
+  promise. Keeping a word is never taken for a lie, and breaking one never earns trust. Staying home
+  without breaking a word costs no trust, and nor does keeping a pact with the partner. A broken
+  word costs me 5 only with those whom I stood up or flew an hour behind, or with a partner whose
+  pact I broke.
 - **Warnings.** I never lose trust for hanging back unless that morning's meeting warned me.
 - **Undo.** After an undo, the week goes on exactly as if I had never given the answer that I took
   back, except that my undo is used.
@@ -31,8 +32,8 @@ The game's `help` (src/help.stet) gives the numbers for hatching, birds, nests, 
 trust, circles, pacts and undo. These are the rules that it, SPEC.md and README.md leave out.
 
 ### The day
-- Weather kills no ants, but poor air makes fewer nests. Ants that are too young to fly, held back or
-  rained off all count as waiting.
+- Weather kills no ants, but poor air makes fewer nests. Ants that are too young to fly, held back
+  or rained off all count as waiting.
 - The order of speaking is drawn afresh each morning, as are the lots that break ties in rounding.
 - Every release is revealed in the evening, and judged, even if it was rained off.
 
@@ -58,16 +59,16 @@ trust, circles, pacts and undo. These are the rules that it, SPEC.md and README.
   the two groups, the last in the table loses it for its group.
 
 ### The rivals
-- The rivals are steady, eager, wary and sly, one of each, and which is which is told at the end.
-  They know only what a player in their place would.
+- The rivals know only what a player in their place would.
 - "Send friends up early" is a betrayal: a colony agrees on an hour with those who trust it, and
   then flies an hour later, once they have fed the birds. No rival sacrifices itself for a friend.
 - A rival may stay home even on Sunday.
 
 ### Pacts
-- A rival expects more nests from a plot if it beats everyone keeping their word, by the forecast and
-  the chance of rain. A tie isn't enough. It counts only promises whose hours we have both heard, and
-  my ants at the pact's hour. If I kept my hour from it, it doesn't count on my public promise.
+- A rival expects more nests from a plot if it beats everyone keeping their word, by the forecast
+  and the chance of rain. A tie isn't enough. It counts only promises whose hours we have both
+  heard, and my ants at the pact's hour. If I kept my hour from it, it doesn't count on my public
+  promise.
 - A pact is judged both ways, so it moves my trust in the partner too.
 - A colony that kept its pact isn't said to have let down or annoyed its partner. If it broke its
   public promise, the evening still says so. For one that broke its pact, the complaints are those
