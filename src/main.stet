@@ -177,6 +177,9 @@ fn Session.ask_releases(self, promise: Promise) -> Choices {
     match move {
       :release(plan) => return Choices { promise, plan, offer: exchange?.offer }
       :offer(offer) => {
+        // parse_move turns a second offer away. Saying so keeps the proof of the count quick.
+        prove exchange is none
+
         answer = @game.answer(words, offer)
         Console.print(morning_screen.reply_to_offer(answer))
         exchange = Exchange { offer, answer }
